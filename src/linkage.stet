@@ -1,0 +1,94 @@
+// A four-bar linkage: what its pivots and links are called, and where they are at one moment.
+import ./geometry { Point, Pose, distance }
+
+// The pivots run around the loop. A and D are fixed on the thigh, and B and C ride on the shin.
+pub table Pivot | letter: Str | before: Pivot | after: Pivot {
+  a             | "A"         | :d            | :b
+  b             | "B"         | :a            | :c
+  c             | "C"         | :b            | :d
+  d             | "D"         | :c            | :a
+}
+
+pub table Link | title: Str    | from: Pivot | to: Pivot {
+  thigh        | "Thigh plate" | :a          | :d
+  first_bar    | "Bar"         | :a          | :b
+  shin         | "Shin plate"  | :b          | :c
+  other_bar    | "Bar"         | :d          | :c
+}
+
+// Each pivot letter is on exactly two links, and no link has one letter at both ends.
+claim every pivot: Pivot {
+  Link.all.count(link => link.from.letter == pivot.letter or link.to.letter == pivot.letter) == 2
+}
+
+claim every link: Link { link.from.letter != link.to.letter }
+
+// Returns a name such as "Bar AB".
+pub fn Link.label(self) -> Text { "{@title} {@from.letter}{@to.letter}" }
+
+// Where the four pivots are at one moment, in the thigh's coordinates.
+pub data Position { a: Point, b: Point, c: Point, d: Point }
+
+pub fn Position.at(self, pivot: Pivot) -> Point {
+  match pivot {
+    :a => @a
+    :b => @b
+    :c => @c
+    :d => @d
+  }
+}
+
+// Returns the distance between a link's holes.
+pub fn Position.length(self, link: Link) -> F64 { distance(@at(link.from), @at(link.to)) }
+
+// Returns the directions in which a joint's two links leave it.
+fn Position.arms(self, pivot: Pivot) -> (Point, Point) {
+  (@at(pivot.before) - @at(pivot), @at(pivot.after) - @at(pivot))
+}
+
+// Returns the angle between a joint's links in degrees, from -180 to 180. Its sign is the way that
+// the joint bends.
+pub fn Position.joint_angle(self, pivot: Pivot) -> F64 {
+  (back, on) = @arms(pivot)
+  back.cross(on).atan2(back.dot(on)).to_degrees()
+}
+
+// Returns how many degrees a joint is from lying flat, whether folded shut or stretched straight.
+pub fn Position.angle_from_flat(self, pivot: Pivot) -> F64 {
+  angle = @joint_angle(pivot).abs()
+  min(angle, 180.0 - angle)
+}
+
+// Returns the smallest `angle_from_flat` of the four joints.
+pub fn Position.flattest_angle(self) -> F64 {
+  min(
+    min(@angle_from_flat(:a), @angle_from_flat(:b)),
+    min(@angle_from_flat(:c), @angle_from_flat(:d)),
+  )
+}
+
+pub fn Position.bends_left(self, pivot: Pivot) -> Bool {
+  (back, on) = @arms(pivot)
+  back.cross(on) < 0.0
+}
+
+// A joint can only come to bend the other way by passing through flat, or by being taken apart.
+pub fn Position.bends_like(self, other: Position) -> Bool {
+  Pivot.all.all(pivot => @bends_left(pivot) == other.bends_left(pivot))
+}
+
+// One of the two bars. `fixed` is in the thigh's coordinates, and `attachment` is in the shin's.
+pub data Bar { fixed: Point, attachment: Point }
+
+// The first bar runs from A to B, and the other from D to C.
+pub data Linkage { first_bar: Bar, other_bar: Bar }
+
+// Returns where the pivots have to be for the shin plate to be in this pose.
+pub fn Linkage.position(self, shin: Pose) -> Position {
+  Position {
+    a: @first_bar.fixed,
+    b: shin.place(@first_bar.attachment),
+    c: shin.place(@other_bar.attachment),
+    d: @other_bar.fixed,
+  }
+}
