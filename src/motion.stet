@@ -1,0 +1,108 @@
+// Steps a linkage through its motion, by turning bar AB and letting the other links follow.
+import ./geometry { Pose, Side, direction, distance, meeting_point }
+import ./linkage { Linkage, Pivot, Position }
+
+// Bar AB turns by at most this many degrees between two checked steps.
+const max_step_degrees = 1.0
+
+// A pose is reached if both attachment points come within this many millimeters of it.
+const reach_tolerance = 0.001
+
+pub type Poses = [Pose; 3]
+
+pub type Rejection =
+  | jams           // Between two poses it would have to lock, pass through flat or be taken apart.
+  | out_of_order   // The second pose doesn't lie between the other two.
+  | too_flat(F64)  // A joint comes this many degrees from flat, which is less than allowed.
+
+// A linkage that works, with each step at which it was checked.
+pub type Motion {
+  pub readonly linkage: Linkage,
+  pub readonly poses: Poses,
+  pub readonly allowed_angle: F64,
+  pub readonly steps: List<Position>,
+  pub readonly second_pose_step: Size,
+}
+  // It reaches the three poses in order.
+  claim 0 < @second_pose_step < @steps.size - 1
+  claim reaches(@steps[0], @linkage, @poses[0])
+  claim reaches(@steps[@second_pose_step], @linkage, @poses[1])
+  claim reaches(@steps[@steps.size - 1], @linkage, @poses[2])
+
+  // It isn't taken apart: each joint keeps bending the way that it does in the first pose.
+  claim every step in @steps { step.bends_like(@linkage.position(@poses[0])) }
+
+  // No joint folds flatter than the allowed angle.
+  claim every step in @steps {
+    every pivot: Pivot { step.angle_from_flat(pivot) >= @allowed_angle }
+  }
+
+fn reaches(step: Position, linkage: Linkage, pose: Pose) -> Bool {
+  wanted = linkage.position(pose)
+  distance(step.b, wanted.b) <= reach_tolerance and distance(step.c, wanted.c) <= reach_tolerance
+}
+
+// Returns where the linkage that was put together at `start` is once its joint A is at this angle.
+// Returns none if its links can't close the loop there.
+pub fn turned_to(start: Position, degrees_at_a: F64) -> Position? {
+  turn = direction((degrees_at_a - start.joint_angle(:a)).to_radians())
+  b = start.a + (start.b - start.a).rotate(turn)
+  side: Side = if start.bends_left(:c) { :right } else { :left }
+  c = try meeting_point(b, start.length(:shin), start.d, start.length(:other_bar), side)
+  Position { ..start, b, c }
+}
+
+// Adds the steps that turn joint A from one angle to another. The last is at `to`.
+fn add_steps(edit steps: List<Position>, start: Position, from: F64, to: F64) {
+  claim if succeeds { steps.size > old steps.size }
+
+  turns = ((to - from).abs() / max_step_degrees).floor()
+  count = 1 + (turns.to_int(0, 360) else panic("joint angles differ by at most a full turn"))
+  for step in 1..count + 1 {
+    degrees = from + (to - from) * F64(step) / F64(count)
+    steps.push(turned_to(start, degrees) else fail Rejection.jams)
+  }
+}
+
+fn is_in_order(first: F64, second: F64, third: F64) -> Bool {
+  first < second < third or third < second < first
+}
+
+// Returns the smallest angle from flat of any joint in any of these positions.
+fn flattest_angle(positions: [Position]) -> F64 {
+  positions.map(position => position.flattest_angle()).min() else panic("there are no positions")
+}
+
+// Puts the linkage together in the first pose, and steps it through the second to the third.
+pub fn step_through(linkage: Linkage, poses: Poses, allowed_angle: F64) -> Motion {
+  claim if succeeds {
+    identical(result.linkage, linkage)
+      and identical(result.poses, poses)
+      and identical(result.allowed_angle, allowed_angle)
+  }
+
+  start = linkage.position(poses[0])
+  first = start.joint_angle(:a)
+  second = linkage.position(poses[1]).joint_angle(:a)
+  third = linkage.position(poses[2]).joint_angle(:a)
+  if not is_in_order(first, second, third) { fail Rejection.out_of_order }
+
+  var steps: List<Position> = [start]
+  add_steps(edit steps, start, first, second)
+  second_pose_step = steps.size - 1
+  add_steps(edit steps, start, second, third)
+
+  is_one_assembly = steps.all(step => step.bends_like(start))
+    and reaches(steps[0], linkage, poses[0])
+    and reaches(steps[second_pose_step], linkage, poses[1])
+    and reaches(steps[steps.size - 1], linkage, poses[2])
+  if not is_one_assembly { fail Rejection.jams }
+  if not steps.all(step => step.flattest_angle() >= allowed_angle) {
+    fail Rejection.too_flat(flattest_angle(steps))
+  }
+
+  Motion { linkage, poses, allowed_angle, steps, second_pose_step }
+}
+
+// Returns how near to flat any joint comes, in degrees.
+pub fn Motion.flattest_angle(self) -> F64 { flattest_angle(@steps) }

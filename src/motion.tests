@@ -1,0 +1,100 @@
+import ./linkage { Link }
+import ./samples { Dimensions, parallelogram }
+
+fn step_by(sizes: Dimensions, degrees: [F64; 3], allowed_angle: F64) -> Motion {
+  step_through(sizes.linkage(), sizes.poses(degrees) else panic("can't close"), allowed_angle)
+}
+
+test "a parallelogram swings either way, a degree at a time" {
+  motion = step_by(parallelogram, each([50.0, 80.5, 140.0], [140.0, 80.5, 50.0]), 30.0)
+  expect motion.steps.size == 92
+  expect motion.steps[motion.second_pose_step].joint_angle(:a).is_near(80.5, 1e-9)
+  expect motion.flattest_angle().is_near(40.0, 1e-9)
+}
+
+test "a joint that's a little flatter than allowed rejects the linkage" {
+  degrees = each([40.0, 90.0, 120.0], [60.0, 90.0, 140.0])
+  _ = step_by(parallelogram, degrees, 39.99)
+  expect step_by(parallelogram, degrees, 40.01) fails :too_flat(_)
+}
+
+test "poses that come in the wrong order are rejected" {
+  degrees = each([50.0, 140.0, 80.0], [80.0, 50.0, 140.0], [50.0, 50.0, 140.0], [50.0, 80.0, 50.0])
+  expect step_by(parallelogram, degrees, 1.0) fails :out_of_order
+}
+
+test "a pose that needs the linkage to be taken apart is rejected" {
+  degrees = [50.0, 80.0, 110.0]
+  var poses = parallelogram.poses(degrees) else panic("can't close")
+  flipped = each(0..3)
+  poses[flipped] = parallelogram.pose(degrees[flipped], true) else panic("can't close")
+  expect step_through(parallelogram.linkage(), poses, 1.0) fails :jams
+}
+
+test "a linkage that locks between two poses is rejected" {
+  // The shin plate and bar DC can't fold up small enough for B to pass near D.
+  sizes = Dimensions { thigh: 40.0, first_bar: 30.0, shin: 50.0, other_bar: 25.0 }
+  expect sizes.pose(0.0) is none
+  expect step_by(sizes, [80.0, 60.0, -60.0], 1.0) fails :jams
+}
+
+test "a joint that passes through flat between two steps is caught" {
+  sizes = Dimensions { thigh: 60.0, first_bar: 20.0, shin: 50.0, other_bar: 50.0 }
+  expect step_by(sizes, [20.5, 10.5, -10.5], 0.001) fails :jams
+}
+
+type Length = Int where 10 <= it <= 60
+type Degrees = Int where 1 <= it <= 179
+
+// The model follows the spec's words: it takes twenty times as many steps, and finds each joint's
+// angle from the sides of its triangle.
+fn model_flattest_angle(sizes: Dimensions, from: Int, to: Int, is_flipped: Bool) -> F64 {
+  var flattest = 90.0
+  for step in from * 20..=to * 20 {
+    pose = sizes.pose(F64(step) / 20.0, is_flipped) else return 0.0
+    c = pose.origin + pose.x_axis * sizes.shin
+    from_a_to_c = c.x.hypot(c.y)
+    from_b_to_d = (pose.origin.x - sizes.thigh).hypot(pose.origin.y)
+    triangles = [
+      (sizes.thigh, sizes.first_bar, from_b_to_d),
+      (sizes.first_bar, sizes.shin, from_a_to_c),
+      (sizes.shin, sizes.other_bar, from_b_to_d),
+      (sizes.other_bar, sizes.thigh, from_a_to_c),
+    ]
+    for (p, q, across) in triangles {
+      cosine = (p * p + q * q - across * across) / (2.0 * p * q)
+      flattest = min(flattest, min(cosine.abs(), 1.0).acos().to_degrees())
+    }
+  }
+
+  flattest
+}
+
+test "just the linkages that a finer model passes are accepted, and their links stay rigid" (
+  lengths: [Length; 4],
+  from: Degrees,
+  is_flipped: Bool,
+) {
+  sizes = Dimensions {
+    thigh: F64(lengths[0]),
+    first_bar: F64(lengths[1]),
+    shin: F64(lengths[2]),
+    other_bar: F64(lengths[3]),
+  }
+
+  allowed = 7.77
+  for span in [10, 40, 90] {
+    degrees = [F64(from), F64(from + span / 2), F64(from + span)]
+    poses = sizes.poses(degrees, is_flipped) else continue
+    flattest = model_flattest_angle(sizes, from, from + span, is_flipped)
+    motion = step_through(sizes.linkage(), poses, allowed) catch _ {
+      expect flattest < allowed
+      continue
+    }
+
+    expect motion.flattest_angle().is_near(flattest, 1e-6)
+    for step in motion.steps {
+      for i, link in Link.all { expect step.length(link).is_near(F64(lengths[i]), 1e-6) }
+    }
+  }
+}
