@@ -1,0 +1,95 @@
+// What the engineer asks for, as it's written in a JSON file.
+import json { Json }
+import ./geometry { Point, Pose, distance, point }
+import ./motion { Poses }
+
+// Within a kilometer, floats are exact to far less than the hundredths that the drawings show.
+type Coordinate = F64 where -1e6 <= it <= 1e6, "must be from -1000000 to 1000000"
+type Radius = F64 where 0.0 <= it <= 1e6, "must be from 0 to 1000000"
+type Length = F64 where 0.01 <= it <= 1e6, "must be from 0.01 to 1000000"
+type Degrees = F64 where it.is_finite(), "must be a finite number"
+type AllowedAngle = F64 where 0.0 < it < 90.0, "must be above 0 and below 90"
+
+type Pair = [Coordinate; 2]
+type Span = [Coordinate; 2] where it[0] <= it[1], "must give its lower end first"
+
+pub data Box { x: Span, y: Span }
+pub data Circle { center: Pair, radius: Radius }
+
+// A place where a pivot may sit, including its edge.
+pub type Region = box(Box) | circle(Circle)
+
+type Regions = List<Region> where it.size > 0, "needs at least one region"
+
+// The thigh plate or the shin plate, in its own coordinates.
+pub data Plate {
+  regions: Regions,
+  covers: List<Pair> = [],  // Points that the plate has to reach, such as where its straps go.
+}
+
+pub data ShinPose { x: Coordinate, y: Coordinate, angle: Degrees }
+
+pub data Request {
+  poses: [ShinPose; 3],
+  thigh: Plate,
+  shin: Plate,
+  min_joint_angle: AllowedAngle,
+  link_width: Length = 16.0,
+  hole_diameter: Length = 4.0,
+} where hole_diameter < link_width, "hole_diameter must be less than link_width"
+
+Request is Json
+Region is Json { tag = :member("shape") }
+
+pub fn parse(source: [u8]) -> Request { json.decode_strict<Request>(source) }
+
+pub fn Request.shin_poses(self) -> Poses { [@poses[0].pose(), @poses[1].pose(), @poses[2].pose()] }
+
+fn ShinPose.pose(self) -> Pose { Pose(@x, @y, @angle) }
+
+fn to_point(pair: Pair) -> Point { point(pair[0], pair[1]) }
+
+pub fn Plate.covered_points(self) -> List<Point> { @covers.map(to_point) }
+
+fn Region.has(self, spot: Point) -> Bool {
+  match self {
+    :box(box) => box.x[0] <= spot.x <= box.x[1] and box.y[0] <= spot.y <= box.y[1]
+    :circle(circle) => distance(to_point(circle.center), spot) <= circle.radius
+  }
+}
+
+pub fn Plate.allows(self, pivot: Point) -> Bool { @regions.any(region => region.has(pivot)) }
+
+// How many parts each side of a region is divided into, to find points to try.
+pub type Grid = Int where it >= 2
+
+// Returns evenly spaced numbers from `low` to exactly `high`.
+fn divide(low: F64, high: F64, grid: Grid) -> List<F64> {
+  List.filled_by(grid, i => low + (high - low) * F64(i) / F64(grid)) + [high]
+}
+
+// Returns the x and y of each line in a grid over the region.
+fn Region.grid_lines(self, grid: Grid) -> (List<F64>, List<F64>) {
+  match self {
+    :box(box) => (divide(box.x[0], box.x[1], grid), divide(box.y[0], box.y[1], grid))
+    :circle(circle) => {
+      offsets = divide(-circle.radius, circle.radius, grid)
+      (offsets.map(x => circle.center[0] + x), offsets.map(y => circle.center[1] + y))
+    }
+  }
+}
+
+// Returns the points to try as pivots. A region that's a line or a point gives each of them once.
+pub fn Plate.grid_points(self, grid: Grid) -> List<Point> {
+  var points = List<Point>()
+  for region in @regions {
+    var (xs, ys) = region.grid_lines(grid)
+    xs.dedup()
+    ys.dedup()
+    for y in ys {
+      points.extend(xs.map(x => point(x, y)).filter(spot => region.has(spot)))
+    }
+  }
+
+  points
+}

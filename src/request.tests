@@ -1,0 +1,64 @@
+import json
+
+const knee: Str = embed "../examples/knee.json"
+
+fn complaint(was: Str, now: Str) -> Text {
+  expect knee.contains(was)
+  _ = parse(knee.replace(was, now)) catch json.Error(e) { return "{e}" }
+  "accepted"
+}
+
+test "the example is read, with defaults for what it leaves out" {
+  request = parse(knee)
+  expect request.shin_poses()[2] == Pose(-72.0, 4.0, -90.0)
+  expect request.thigh.covered_points() == [point(-12.0, 110.0), point(12.0, 110.0)]
+  expect (request.min_joint_angle, request.link_width, request.hole_diameter) == (20.0, 16.0, 4.0)
+}
+
+test "a mistake is reported with its place" {
+  angle = `"min_joint_angle": 20`
+  expect complaint(angle, `"min_joint_angle": 0`)
+    == `"min_joint_angle": must be above 0 and below 90`
+  expect complaint(angle, `"min_joint_angle": 90`)
+    == `"min_joint_angle": must be above 0 and below 90`
+  expect complaint(angle, `"min_joint_angle": 20, "hole_diameter": 16`)
+    == "hole_diameter must be less than link_width"
+  expect complaint("[-40, 40]", "[40, -40]")
+    == `"thigh.regions[0].x": must give its lower end first`
+  expect complaint(`"radius": 40`, `"radius": -1`)
+    == `"shin.regions[0].radius": must be from 0 to 1000000`
+  expect complaint(`"x": -50`, `"x": 1e7`) == `"poses[1].x": must be from -1000000 to 1000000`
+  expect complaint(`"angle": -45`, `"angle": "NaN"`) == `"poses[1].angle": must be a finite number`
+  expect complaint(`{"shape": "box", "x": [-40, 40], "y": [-10, 50]}`, "")
+    == `"thigh.regions": needs at least one region`
+  expect complaint(`{"x": 0, "y": -60, "angle": 0},`, "").starts_with(`"poses": `)
+  expect complaint("covers", "cover").ends_with("cover isn't allowed here. Did you mean covers?")
+}
+
+const box: Region = :box(Box { x: [0.0, 4.0], y: [10.0, 12.0] })
+const circle: Region = :circle(Circle { center: [20.0, 30.0], radius: 5.0 })
+
+test "a plate allows a pivot in any of its regions, up to the edge" {
+  plate = Plate { regions: [box, circle] }
+  for (x, y) in [(0.0, 10.0), (4.0, 12.0), (20.0, 30.0), (23.0, 34.0)] {
+    expect plate.allows(point(x, y))
+  }
+
+  for (x, y) in [(-0.01, 11.0), (4.01, 11.0), (2.0, 9.99), (2.0, 12.01), (23.0, 34.01)] {
+    expect not plate.allows(point(x, y))
+  }
+}
+
+fn tried(region: Region, grid: Grid) -> Text {
+  Plate { regions: [region] }.grid_points(grid).map(spot => "{spot.x},{spot.y}").join(" ")
+}
+
+test "the grid covers each region from edge to edge" {
+  expect tried(box, 2) == "0,10 2,10 4,10 0,11 2,11 4,11 0,12 2,12 4,12"
+  expect tried(circle, 2) == "20,25 15,30 20,30 25,30 20,35"
+}
+
+test "a region may be a line or a single point" {
+  expect tried(:box(Box { x: [0.1, 0.1], y: [0.0, 2.0] }), 2) == "0.1,0 0.1,1 0.1,2"
+  expect tried(:circle(Circle { center: [0.1, 0.7], radius: 0.0 }), 41) == "0.1,0.7"
+}
