@@ -73,6 +73,22 @@ fn flattest_angle(positions: [Position]) -> F64 {
   positions.map(position => position.flattest_angle()).min() else panic("there are no positions")
 }
 
+// Rejects a linkage whose fault shows in the three poses alone, which is much quicker than stepping
+// it. Otherwise returns how near to flat a joint comes in them.
+pub fn check_poses(linkage: Linkage, poses: Poses, allowed_angle: F64) -> F64 {
+  first = linkage.position(poses[0])
+  second = linkage.position(poses[1])
+  third = linkage.position(poses[2])
+  if not (second.bends_like(first) and third.bends_like(first)) { fail Rejection.jams }
+  if not is_in_order(first.joint_angle(:a), second.joint_angle(:a), third.joint_angle(:a)) {
+    fail Rejection.out_of_order
+  }
+
+  angle = min(first.flattest_angle(), min(second.flattest_angle(), third.flattest_angle()))
+  if angle < allowed_angle { fail Rejection.too_flat(angle) }
+  angle
+}
+
 // Puts the linkage together in the first pose, and steps it through the second to the third.
 pub fn step_through(linkage: Linkage, poses: Poses, allowed_angle: F64) -> Motion {
   claim if succeeds {

@@ -1,16 +1,15 @@
 import json
-
-const knee: Str = embed "../examples/knee.json"
+import ./samples { knee_json }
 
 fn complaint(was: Str, now: Str) -> Text {
-  expect knee.contains(was)
-  _ = parse(knee.replace(was, now)) catch json.Error(e) { return "{e}" }
+  expect knee_json.contains(was)
+  _ = parse(knee_json.replace(was, now)) catch json.Error(e) { return "{e}" }
   "accepted"
 }
 
 test "the example is read, with defaults for what it leaves out" {
-  request = parse(knee)
-  expect request.shin_poses()[2] == Pose(-72.0, 4.0, -90.0)
+  request = parse(knee_json)
+  expect request.shin_poses()[2] == Pose(-52.0, 9.5, -100.0)
   expect request.thigh.covered_points() == [point(-12.0, 110.0), point(12.0, 110.0)]
   expect (request.min_joint_angle, request.link_width, request.hole_diameter) == (20.0, 16.0, 4.0)
 }
@@ -23,14 +22,13 @@ test "a mistake is reported with its place" {
     == `"min_joint_angle": must be above 0 and below 90`
   expect complaint(angle, `"min_joint_angle": 20, "hole_diameter": 16`)
     == "hole_diameter must be less than link_width"
-  expect complaint("[-40, 40]", "[40, -40]")
-    == `"thigh.regions[0].x": must give its lower end first`
+  expect complaint("[-40, 40]", "[40, -40]") == `"shin.regions[0].x": must give its lower end first`
   expect complaint(`"radius": 40`, `"radius": -1`)
-    == `"shin.regions[0].radius": must be from 0 to 1000000`
-  expect complaint(`"x": -50`, `"x": 1e7`) == `"poses[1].x": must be from -1000000 to 1000000`
-  expect complaint(`"angle": -45`, `"angle": "NaN"`) == `"poses[1].angle": must be a finite number`
-  expect complaint(`{"shape": "box", "x": [-40, 40], "y": [-10, 50]}`, "")
-    == `"thigh.regions": needs at least one region`
+    == `"thigh.regions[0].radius": must be from 0 to 1000000`
+  expect complaint(`"x": -46`, `"x": 1e7`) == `"poses[1].x": must be from -1000000 to 1000000`
+  expect complaint(`"angle": -50`, `"angle": "NaN"`) == `"poses[1].angle": must be a finite number`
+  expect complaint(`{"shape": "box", "x": [-40, 40], "y": [10, 70]}`, "")
+    == `"shin.regions": needs at least one region`
   expect complaint(`{"x": 0, "y": -60, "angle": 0},`, "").starts_with(`"poses": `)
   expect complaint("covers", "cover").ends_with("cover isn't allowed here. Did you mean covers?")
 }

@@ -1,6 +1,7 @@
 // Linkages for tests, made from their dimensions without any of the program's own geometry.
 import ./geometry { Pose, point }
 import ./linkage { Bar, Linkage }
+import ./request { Request }
 
 // A linkage with A at the origin and D on the x axis. B is the shin plate's origin, and C is on the
 // plate's x axis.
@@ -35,3 +36,7 @@ pub fn Dimensions.poses(self, degrees: [F64; 3], is_flipped: Bool = false) -> [P
 
 // Unflipped and above the thigh plate, each of its joints is as flat as bar AB is.
 pub const parallelogram = Dimensions { thigh: 40.0, first_bar: 30.0, shin: 40.0, other_bar: 30.0 }
+
+pub const knee_json: Str = embed "../examples/knee.json"
+
+pub fn knee() -> Request { request.parse(knee_json) }

@@ -1,0 +1,113 @@
+import ./geometry { Pose }
+import ./request { Box, Circle, Plate, Region, ShinPose }
+import ./samples { Dimensions, knee, parallelogram }
+
+fn spot(x: F64, y: F64) -> Region { :circle(Circle { center: [x, y], radius: 0.0 }) }
+
+fn around(x: F64, y: F64) -> Region { :circle(Circle { center: [x, y], radius: 0.001 }) }
+
+fn written(pose: Pose) -> ShinPose {
+  degrees = pose.x_axis.y.atan2(pose.x_axis.x).to_degrees()
+  ShinPose { x: pose.origin.x, y: pose.origin.y, angle: degrees }
+}
+
+// Asks for these poses, with regions that leave only the sample's own pivots to try.
+fn asking_for(sizes: Dimensions, poses: Poses) -> Request {
+  Request {
+    poses: [written(poses[0]), written(poses[1]), written(poses[2])],
+    thigh: Plate { regions: [around(0.0003, 0.0), around(sizes.thigh + 0.0003, 0.0)] },
+    shin: Plate { regions: [spot(0.0, 0.0), spot(sizes.shin, 0.0)] },
+    min_joint_angle: 10.0,
+  }
+}
+
+const rocker = Dimensions { thigh: 60.0, first_bar: 25.0, shin: 50.0, other_bar: 45.0 }
+
+fn rocker_request(degrees: [F64; 3]) -> Request {
+  asking_for(rocker, rocker.poses(degrees) else panic("can't close"))
+}
+
+fn lengths(found: Motion) -> List<Text> {
+  Link.all.map(link => found.steps[0].length(link).to_fixed(3))
+}
+
+test "a known linkage is found again from its poses and attachment points" {
+  expect lengths(best_linkage(rocker_request([70.0, 100.0, 140.0]), 2))
+    == ["60.000", "25.000", "50.000", "45.000"]
+}
+
+test "it's also found from its fixed pivots, which no grid on the shin would hit" {
+  request = Request {
+    ..rocker_request([70.0, 100.0, 140.0]),
+    thigh: Plate { regions: [spot(60.0, 0.0), spot(0.0, 0.0)] },
+    shin: Plate { regions: [:box(Box { x: [-7.0, 99.0], y: [-7.0, 33.0] })] },
+  }
+
+  expect lengths(best_linkage(request, 2)) == ["60.000", "25.000", "50.000", "45.000"]
+}
+
+test "a plate that slides without turning gets a parallelogram" {
+  poses = parallelogram.poses([50.0, 90.0, 130.0]) else panic("can't close")
+  expect lengths(best_linkage(asking_for(parallelogram, poses), 2))
+    == ["40.000", "30.000", "40.000", "30.000"]
+}
+
+fn tally(request: Request) -> Tally {
+  _ = best_linkage(request, 2) catch NoLinkage(none_found) { return none_found.tally }
+  panic("a linkage was found")
+}
+
+test "each reason for rejecting a candidate is counted" {
+  good = rocker_request([70.0, 100.0, 140.0])
+  expect tally(Request { ..good, link_width: 25.1 }) == Tally { bars: 2, cramped: 1 }
+  expect tally(rocker_request([70.0, 100.0, 220.0])) == Tally { bars: 2, jams: 1 }
+  expect tally(rocker_request([70.0, 140.0, 100.0])) == Tally { bars: 2, out_of_order: 1 }
+  expect tally(Request { ..good, thigh: Plate { regions: [spot(500.0, 0.0)] } }) == Tally {}
+
+  flat = tally(Request { ..good, min_joint_angle: 80.0 })
+  expect flat == Tally { bars: 2, too_flat: 1, best_too_flat: flat.best_too_flat }
+  expect flat.best_too_flat.is_near(best_linkage(good, 2).flattest_angle(), 1e-9)
+}
+
+// Steps every pair of bars, each way round, and takes no shortcut.
+fn plain_best_angle(request: Request, grid: Grid) -> F64? {
+  poses = request.shin_poses()
+  bars = find_bars(request, grid)
+  var angles = List<F64>()
+  for first_bar in bars {
+    for other_bar in bars {
+      linkage = Linkage { first_bar, other_bar }
+      stepped = motion.step_through(linkage, poses, request.min_joint_angle) catch _ { continue }
+      if Link.all.all(link => stepped.steps[0].length(link) >= request.link_width) {
+        angles.push(stepped.flattest_angle())
+      }
+    }
+  }
+
+  angles.min_by(angle => -angle)
+}
+
+type Nudge = Int where -20 <= it <= 20
+type Allowed = Int where 1 <= it <= 40
+
+test "the search does as well as stepping every candidate" (nudges: [Nudge; 6], allowed: Allowed) {
+  var request = Request { ..knee(), min_joint_angle: F64(allowed) }
+  for i in 0..2 {
+    edit pose = request.poses[i + 1]
+    pose.x += F64(nudges[3 * i])
+    pose.y += F64(nudges[3 * i + 1])
+    pose.angle += F64(nudges[3 * i + 2])
+  }
+
+  expected = plain_best_angle(request, 5)
+  found = best_linkage(request, 5) catch _ {
+    expect expected is none
+    return
+  }
+
+  expect expected is some(angle) and found.flattest_angle().is_near(angle, 1e-6)
+}
+
+test "the example has a linkage, so the comparison above isn't empty" {
+  expect best_linkage(knee(), 5).flattest_angle() >= 20.0
+}
