@@ -12,5 +12,6 @@
     "regions": [{"shape": "box", "x": [-40, 40], "y": [10, 70]}],
     "covers": [[-10, -50], [10, -50]]
   },
+  "min_hole_distance": 30,
   "min_joint_angle": 20
 }

@@ -26,6 +26,15 @@ pub fn Pose.locate(self, place: Point) -> Point {
   point(@x_axis.dot(offset), @x_axis.cross(offset))
 }
 
+// Returns the place that a part turns about to get from one pose to the other, or none if it only
+// slides.
+pub fn Pose.turning_center(self, other: Pose) -> Point? {
+  swing = @x_axis - other.x_axis
+  shift = other.origin - @origin
+  on_part = point(swing.dot(shift), swing.cross(shift)) / swing.length_squared()
+  if on_part.is_finite() { @place(on_part) } else { none }
+}
+
 // Returns the center of the circle through three points, or none if they're in a line.
 pub fn circle_center(first: Point, second: Point, third: Point) -> Point? {
   u = second - first

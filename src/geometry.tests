@@ -39,3 +39,9 @@ test "bars that are too short, too unequal or on one pin don't meet" {
   expect meeting_point(from, 9.0, point(5.0, 0.0), 2.0, :left) is none
   expect meeting_point(from, 2.0, from, 2.0, :left) is none
 }
+
+test "a part that turns has a center, and one that slides has none" {
+  start = Pose(5.0, 1.0, 0.0)
+  expect start.turning_center(Pose(2.0, 4.0, 90.0)) is some(at) and is_near(at, point(2.0, 1.0))
+  expect start.turning_center(Pose(2.0, 4.0, 0.0)) is none
+}

@@ -29,14 +29,24 @@ pub data Plate {
 
 pub data ShinPose { x: Coordinate, y: Coordinate, angle: Degrees }
 
+type ShinPoses = [ShinPose; 3] where are_different(it), "must be three different poses"
+
+fn are_different(poses: [ShinPose; 3]) -> Bool {
+  [first, second, third] = [poses[0].pose(), poses[1].pose(), poses[2].pose()]
+  first != second and second != third and first != third
+}
+
 pub data Request {
-  poses: [ShinPose; 3],
+  poses: ShinPoses,
   thigh: Plate,
   shin: Plate,
   min_joint_angle: AllowedAngle,
+  min_hole_distance: Length = 20.0,
   link_width: Length = 16.0,
   hole_diameter: Length = 4.0,
-} where hole_diameter < link_width, "hole_diameter must be less than link_width"
+}
+  where hole_diameter < link_width, "hole_diameter must be less than link_width",
+    hole_diameter < min_hole_distance, "hole_diameter must be less than min_hole_distance"
 
 Request is Json
 Region is Json { tag = :member("shape") }

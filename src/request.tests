@@ -22,6 +22,8 @@ test "a mistake is reported with its place" {
     == `"min_joint_angle": must be above 0 and below 90`
   expect complaint(angle, `"min_joint_angle": 20, "hole_diameter": 16`)
     == "hole_diameter must be less than link_width"
+  expect complaint(`"min_hole_distance": 30`, `"min_hole_distance": 4`)
+    == "hole_diameter must be less than min_hole_distance"
   expect complaint("[-40, 40]", "[40, -40]") == `"shin.regions[0].x": must give its lower end first`
   expect complaint(`"radius": 40`, `"radius": -1`)
     == `"thigh.regions[0].radius": must be from 0 to 1000000`
@@ -30,6 +32,8 @@ test "a mistake is reported with its place" {
   expect complaint(`{"shape": "box", "x": [-40, 40], "y": [10, 70]}`, "")
     == `"shin.regions": needs at least one region`
   expect complaint(`{"x": 0, "y": -60, "angle": 0},`, "").starts_with(`"poses": `)
+  expect complaint(`"x": -52, "y": 9.5, "angle": -100`, `"x": 0, "y": -60, "angle": 360`)
+    == `"poses": must be three different poses`
   expect complaint("covers", "cover").ends_with("cover isn't allowed here. Did you mean covers?")
 }
 

@@ -56,9 +56,9 @@ fn find_bars(request: Request, grid: Grid) -> List<Bar> {
 }
 
 // Whether a link's holes are too close together to cut and pin.
-fn is_cramped(linkage: Linkage, poses: Poses, link_width: F64) -> Bool {
+fn is_cramped(linkage: Linkage, poses: Poses, min_hole_distance: F64) -> Bool {
   start = linkage.position(poses[0])
-  Link.all.any(link => start.length(link) < link_width)
+  Link.all.any(link => start.length(link) < min_hole_distance)
 }
 
 // Returns the working linkage whose flattest joint stays farthest from flat.
@@ -83,7 +83,7 @@ pub fn best_linkage(request: Request, grid: Grid) -> Motion {
   for i, first_bar in bars {
     for other_bar in bars[i + 1..] {
       linkage = Linkage { first_bar, other_bar }
-      if is_cramped(linkage, poses, request.link_width) {
+      if is_cramped(linkage, poses, request.min_hole_distance) {
         tally.cramped += 1
         continue
       }

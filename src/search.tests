@@ -59,7 +59,7 @@ fn tally(request: Request) -> Tally {
 
 test "each reason for rejecting a candidate is counted" {
   good = rocker_request([70.0, 100.0, 140.0])
-  expect tally(Request { ..good, link_width: 25.1 }) == Tally { bars: 2, cramped: 1 }
+  expect tally(Request { ..good, min_hole_distance: 25.1 }) == Tally { bars: 2, cramped: 1 }
   expect tally(rocker_request([70.0, 100.0, 220.0])) == Tally { bars: 2, jams: 1 }
   expect tally(rocker_request([70.0, 140.0, 100.0])) == Tally { bars: 2, out_of_order: 1 }
   expect tally(Request { ..good, thigh: Plate { regions: [spot(500.0, 0.0)] } }) == Tally {}
@@ -78,7 +78,7 @@ fn plain_best_angle(request: Request, grid: Grid) -> F64? {
     for other_bar in bars {
       linkage = Linkage { first_bar, other_bar }
       stepped = motion.step_through(linkage, poses, request.min_joint_angle) catch _ { continue }
-      if Link.all.all(link => stepped.steps[0].length(link) >= request.link_width) {
+      if Link.all.all(link => stepped.steps[0].length(link) >= request.min_hole_distance) {
         angles.push(stepped.flattest_angle())
       }
     }

@@ -1,0 +1,78 @@
+// Puts the result of a search into words.
+import ./geometry { Point, distance }
+import ./linkage { Link, Pivot }
+import ./motion { Motion, Poses }
+import ./request { Request }
+import ./search { Tally }
+
+// Every length is given to a hundredth of a millimeter.
+pub fn millimeters(length: F64) -> Text { (length.round_to(2) + 0.0).to_fixed(2) }
+
+pub fn coordinates(spot: Point) -> Text { "({millimeters(spot.x)}, {millimeters(spot.y)})" }
+
+// Rounds down, so that a linkage never sounds farther from flat than it is.
+fn degrees(angle: F64) -> Text { "{((angle * 10.0).floor() / 10.0).to_fixed(1)}°" }
+
+fn describe_pivot(motion: Motion, pivot: Pivot) -> Text {
+  linkage = motion.linkage
+  (plate, spot) = match pivot {
+    :a => ("thigh", linkage.first_bar.fixed)
+    :b => ("shin", linkage.first_bar.attachment)
+    :c => ("shin", linkage.other_bar.attachment)
+    :d => ("thigh", linkage.other_bar.fixed)
+  }
+
+  angles = motion.steps.map(step => step.angle_from_flat(pivot))
+  flattest = angles.min() else panic("a motion has steps")
+  place = "on the {plate} at {coordinates(spot)}"
+  "  {pivot.letter}  {place.pad_end(34)}  at least {degrees(flattest)} from flat\n"
+}
+
+pub fn summary(motion: Motion) -> Text {
+  var text = "Hole distances\n"
+  for link in Link.all {
+    length = millimeters(motion.steps[0].length(link))
+    text.add("  {link.label().pad_end(14)} {length.pad_start(8)} mm\n")
+  }
+
+  text.add("Pivots\n")
+  for pivot in Pivot.all { text.add(describe_pivot(motion, pivot)) }
+  text.add("It reaches the three poses in order. Over {motion.steps.size} checked steps, ")
+  text.add("its flattest joint is {degrees(motion.flattest_angle())} from flat.\n")
+  text
+}
+
+// Returns the point that all three poses turn about, if there is one.
+fn shared_center(poses: Poses) -> Point? {
+  center = try poses[0].turning_center(poses[1])
+  if distance(poses[2].place(poses[0].locate(center)), center) < 0.01 { center } else { none }
+}
+
+// Says why nothing was found, and what to change.
+pub fn no_linkage(request: Request, tally: Tally) -> Text {
+  if shared_center(request.shin_poses()) is some(center) {
+    return "no linkage: the poses all turn about {coordinates(center)}, so one pin there will do"
+  }
+
+  if tally.bars < 2 {
+    return "no linkage: it needs 2 bars with both ends in the regions, and {tally.bars} fit. "
+      + "Try larger regions, or a finer --grid."
+  }
+
+  var text = "no linkage: {tally.bars.with_commas()} bars fit the regions, but of their pairs\n"
+  reasons = [
+    (tally.cramped, "put two holes of a link closer than {request.min_hole_distance} mm"),
+    (tally.jams, "would jam, pass through flat or have to be taken apart"),
+    (tally.out_of_order, "would reach the poses out of order"),
+    (tally.too_flat, "would fold a joint flatter than {request.min_joint_angle}°"),
+  ]
+  for (count, reason) in reasons {
+    if count > 0 { text.add("  {count.with_commas()} {reason}\n") }
+  }
+
+  if tally.too_flat > 0 {
+    text.add("The best of those stays {degrees(tally.best_too_flat)} from flat. ")
+  }
+
+  text + "Try larger regions, or a finer --grid."
+}
