@@ -2,17 +2,21 @@
 import cli
 import io
 import system
+import ./motion { Motion }
+import ./parts
 import ./report
 import ./request { Grid, Request }
 import ./search { NoLinkage }
+import ./templates
 
 // Designs a four-bar linkage that carries a shin plate through three poses.
 data Options {
   file: cli.File,   // the poses and the pivots' regions, as JSON
+  out: cli.File?,   // save the drawings in this folder
   grid: Grid = 40,  // divide each side of a region into N parts, to find pivots to try
 }
 
-Options is cli.Cli { file as "FILE", grid as "--grid N" }
+Options is cli.Cli { file as "FILE", out as "-o --out FOLDER", grid as "--grid N" }
 
 // Each case holds the message for the user.
 type Failure = no_linkage(Text) | bad_input(Text) | write_failed(Text)
@@ -22,10 +26,20 @@ fn read_request(file: cli.File) -> Request {
   request.parse(source) catch e { fail Failure.bad_input("{file.text()}: {e}") }
 }
 
+fn save_drawings(folder: Path, motion: Motion, wanted: Request) {
+  pieces = parts.parts_of(motion, wanted)
+  io.make_folders(folder)
+  io.save("{folder}/templates.svg", templates.draw(pieces, wanted.hole_diameter))
+}
+
 fn run(options: Options) {
   wanted = read_request(options.file)
   motion = search.best_linkage(wanted, options.grid) catch NoLinkage(failure) {
     fail Failure.no_linkage(report.no_linkage(wanted, failure.tally))
+  }
+
+  if options.out is some(folder) {
+    save_drawings(folder.path(), motion, wanted) catch e { fail Failure.write_failed("{e}") }
   }
 
   io.write_stdout(report.summary(motion)) catch e { fail Failure.write_failed("{e}") }

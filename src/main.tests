@@ -98,3 +98,28 @@ test "a damaged request neither hangs nor crashes the search" (position: u16, ne
     report.summary(motion)
   })
 }
+
+const drawings = ["templates.svg"]
+
+test "--out saves the drawings in a folder, which it makes" with scenarios {
+  with_request(knee_json, () => {
+    expect run_command("in.json --grid 8 --out a/b") == CommandResult { stdout: knee_summary }
+    for name in drawings {
+      expect scenarios.read_file("a/b/{name}") is some(file) and file.ends_with("</svg>\n")
+    }
+  })
+}
+
+test "nothing is saved if there's no linkage" with scenarios {
+  with_request(knee_allowing("60"), () => {
+    expect run_command("in.json --grid 8 --out a").exit_code == 1
+    for name in drawings { expect scenarios.read_file("a/{name}") is none }
+  })
+}
+
+test "a folder that can't be made exits with 3" with scenarios {
+  with_request(knee_json, () => {
+    expect run_command("in.json --grid 8 --out in.json")
+      == refusal(3, `"in.json": it isn't a folder`)
+  })
+}
