@@ -3,6 +3,7 @@ import cli
 import io
 import system
 import ./motion { Motion }
+import ./overlay
 import ./parts
 import ./report
 import ./request { Grid, Request }
@@ -30,6 +31,7 @@ fn save_drawings(folder: Path, motion: Motion, wanted: Request) {
   pieces = parts.parts_of(motion, wanted)
   io.make_folders(folder)
   io.save("{folder}/templates.svg", templates.draw(pieces, wanted.hole_diameter))
+  io.save("{folder}/poses.svg", overlay.draw(motion, pieces, wanted))
 }
 
 fn run(options: Options) {

@@ -122,3 +122,8 @@ pub fn step_through(linkage: Linkage, poses: Poses, allowed_angle: F64) -> Motio
 
 // Returns how near to flat any joint comes, in degrees.
 pub fn Motion.flattest_angle(self) -> F64 { flattest_angle(@steps) }
+
+// Returns the steps at which it's in the three poses.
+pub fn Motion.pose_positions(self) -> [Position; 3] {
+  [@steps[0], @steps[@second_pose_step], @steps[@steps.size - 1]]
+}

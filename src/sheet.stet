@@ -1,6 +1,7 @@
 // What every drawing has above its picture: a title, notes and a ruler to check the print against.
 import markup
 import ./geometry { Point, point }
+import ./shape { Bounds }
 import ./svg { Font, ink }
 
 // Printers can't reach the edge of the paper.
@@ -38,4 +39,11 @@ pub fn Heading.draw(self, top_left: Point) -> Html {
 
   lines.push(ruler(point(0.0, y - 2.5)))
   svg.group("heading", top_left, lines)
+}
+
+// Returns an SVG file with this heading above a picture, on a page that's just large enough.
+pub fn Heading.above(self, bounds: Bounds, picture: [Html]) -> Text {
+  top_left = point(bounds.low.x, bounds.high.y + @size().y)
+  page = Bounds.of([bounds.low, bounds.high, top_left + point(@size().x, 0.0)]).grown(margin)
+  svg.document(@title, page, [@draw(top_left), svg.group("picture", point(0.0, 0.0), picture)])
 }

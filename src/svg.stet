@@ -9,7 +9,13 @@ fn number(value: F64) -> Text { "{value.round_to(3) + 0.0}" }
 fn xy(spot: Point) -> Text { "{number(spot.x)},{number(-spot.y)}" }
 
 // How a path is painted. Its width is in millimeters.
-pub data Pen { color: Str, width: F64 = 0.25, fill: Str = "none", is_dashed: Bool = false }
+pub data Pen {
+  color: Str,
+  width: F64 = 0.25,
+  fill: Str = "none",
+  fill_opacity: F64 = 1.0,
+  is_dashed: Bool = false,
+}
 
 pub const ink = Pen { color: "#222222" }
 pub const pencil = Pen { color: "#777777", width: 0.15 }
@@ -17,7 +23,7 @@ pub const pencil = Pen { color: "#777777", width: 0.15 }
 fn path(steps: Str, pen: Pen) -> Html {
   dashes = if pen.is_dashed { "1.5 1" } else { "none" }
   """
-    <path d="{steps}" fill="{pen.fill}" stroke="{pen.color}" stroke-width="{number(pen.width)}" stroke-dasharray="{dashes}"/>
+    <path d="{steps}" fill="{pen.fill}" fill-opacity="{number(pen.fill_opacity)}" stroke="{pen.color}" stroke-width="{number(pen.width)}" stroke-dasharray="{dashes}"/>
 
     """
 }

@@ -136,6 +136,7 @@ fn heading(paper: Str, hole_diameter: F64) -> Heading {
     title: "Link templates ({paper})",
     notes: [
       "Cut the outlines, punch {hole_diameter} mm holes, and pin like letters together, face up.",
+      "The links can close in two ways, so match pose 1 in poses.svg.",
     ],
   }
 }
