@@ -8,7 +8,9 @@ type Coordinate = F64 where -1e6 <= it <= 1e6, "must be from -1000000 to 1000000
 type Radius = F64 where 0.0 <= it <= 1e6, "must be from 0 to 1000000"
 type Length = F64 where 0.01 <= it <= 1e6, "must be from 0.01 to 1000000"
 type Degrees = F64 where it.is_finite(), "must be a finite number"
-type AllowedAngle = F64 where 0.0 < it < 90.0, "must be above 0 and below 90"
+
+// Right next to flat, rounding would decide whether a joint jams.
+type AllowedAngle = F64 where 0.1 <= it < 90.0, "must be at least 0.1 and below 90"
 
 type Pair = [Coordinate; 2]
 type Span = [Coordinate; 2] where it[0] <= it[1], "must give its lower end first"

@@ -16,10 +16,10 @@ test "the example is read, with defaults for what it leaves out" {
 
 test "a mistake is reported with its place" {
   angle = `"min_joint_angle": 20`
-  expect complaint(angle, `"min_joint_angle": 0`)
-    == `"min_joint_angle": must be above 0 and below 90`
+  expect complaint(angle, `"min_joint_angle": 0.09`)
+    == `"min_joint_angle": must be at least 0.1 and below 90`
   expect complaint(angle, `"min_joint_angle": 90`)
-    == `"min_joint_angle": must be above 0 and below 90`
+    == `"min_joint_angle": must be at least 0.1 and below 90`
   expect complaint(angle, `"min_joint_angle": 20, "hole_diameter": 16`)
     == "hole_diameter must be less than link_width"
   expect complaint(`"min_hole_distance": 30`, `"min_hole_distance": 4`)

@@ -60,3 +60,18 @@ pub fn Shape.bounds(self) -> Bounds { Bounds.of(@corners).grown(@margin) }
 pub fn Shape.edge(self, index: Size) -> (Point, Point) {
   (@corners[index % @corners.size], @corners[(index + 1) % @corners.size])
 }
+
+// Returns how far a point is from the polygon, leaving out the margin. It's 0 inside.
+pub fn Shape.polygon_distance(self, spot: Point) -> F64 {
+  var nearest_squared = F64.infinity(), is_inside = @corners.size > 2
+  var from = @corners[@corners.size - 1]
+  for to in @corners {
+    (edge, offset) = (to - from, spot - from)
+    if edge.cross(offset) < 0.0 { is_inside = false }
+    foot = edge * (edge.dot(offset) / edge.length_squared()).clamp(0.0, 1.0)
+    nearest_squared = min(nearest_squared, (offset - foot).length_squared())
+    from = to
+  }
+
+  if is_inside { 0.0 } else { nearest_squared.sqrt() }
+}

@@ -26,3 +26,12 @@ test "no point is outside any edge" (pairs: List<(Small, Small)>) {
 
   expect shape.bounds() == Bounds.of(points).grown(1.0)
 }
+
+test "distance is measured to the nearest edge or corner" {
+  triangle = Shape.around([point(0.0, 0.0), point(8.0, 0.0), point(0.0, 8.0)], 1.0)
+  spots = [point(1.0, 1.0), point(4.0, -2.0), point(11.0, -4.0)]
+  expect spots.map(spot => triangle.polygon_distance(spot)) == [0.0, 2.0, 5.0]
+
+  bar = Shape.around([point(0.0, 0.0), point(8.0, 0.0)], 1.0)
+  expect bar.polygon_distance(point(10.0, 0.0)) == 2.0
+}
