@@ -31,7 +31,8 @@ fn save_drawings(folder: Path, motion: Motion, wanted: Request) {
   pieces = parts.parts_of(motion, wanted)
   io.make_folders(folder)
   io.save("{folder}/templates.svg", templates.draw(pieces, wanted.hole_diameter))
-  io.save("{folder}/poses.svg", overlay.draw(motion, pieces, wanted))
+  io.save("{folder}/poses.svg", overlay.draw_poses(motion, pieces, wanted))
+  io.save("{folder}/sweep.svg", overlay.draw_sweep(motion, pieces, wanted))
 }
 
 fn run(options: Options) {

@@ -99,7 +99,7 @@ test "a damaged request neither hangs nor crashes the search" (position: u16, ne
   })
 }
 
-const drawings = ["templates.svg", "poses.svg"]
+const drawings = ["templates.svg", "poses.svg", "sweep.svg"]
 
 test "--out saves the drawings in a folder, which it makes" with scenarios {
   with_request(knee_json, () => {

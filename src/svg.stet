@@ -30,6 +30,11 @@ fn path(steps: Str, pen: Pen) -> Html {
 
 pub fn line(points: [Point], pen: Pen) -> Html { path("M" + points.map(xy).join(" "), pen) }
 
+// Draws closed paths as one figure. One that runs the other way inside another is a gap in it.
+pub fn region(loops: [List<Point>], pen: Pen) -> Html {
+  path(loops.map(points => "M{points.map(xy).join(" ")} Z").join(" "), pen)
+}
+
 pub fn outline(shape: Shape, pen: Pen) -> Html {
   radius = number(shape.margin)
   var steps = ""
