@@ -73,7 +73,7 @@ const trails_note = "Dashed lines are the paths of B, C and the shin plate's ori
 
 fn trails(motion: Motion, shin: Part) -> List<List<Point>> {
   stride = shin.shape.bounds().size().length() / 50.0
-  poses = sweep.close_positions(motion, [shin], stride).map(position => shin.pose_at(position))
+  poses = sweep.close_positions(motion, shin, stride).map(position => shin.pose_at(position))
   traced = [point(0.0, 0.0), shin.holes[0].center, shin.holes[1].center]
   traced.map(on_shin => poses.map(pose => pose.place(on_shin)))
 }

@@ -6,27 +6,21 @@ import ./motion { Motion }
 import ./parts { Part }
 import ./shape { Bounds, Shape }
 
-// Returns the farthest that any corner of these parts moves between two positions.
-fn travel(parts: [Part], from: Position, to: Position) -> F64 {
-  var farthest = 0.0
-  for part in parts {
-    (before, after) = (part.pose_at(from), part.pose_at(to))
-    for corner in part.shape.corners {
-      farthest = max(farthest, distance(before.place(corner), after.place(corner)))
-    }
-  }
-
-  farthest
+// Returns the farthest that any corner of a part moves between two positions.
+fn travel(part: Part, from: Position, to: Position) -> F64 {
+  (before, after) = (part.pose_at(from), part.pose_at(to))
+  moves = part.shape.corners.map(corner => distance(before.place(corner), after.place(corner)))
+  moves.max() else panic("a shape has corners")
 }
 
-// Returns the checked steps with more positions between them, so that no point of these parts moves
+// Returns the checked steps with more positions between them, so that no point of the part moves
 // farther than `stride` from one to the next.
-pub fn close_positions(checked: Motion, parts: [Part], stride: F64) -> List<Position> {
+pub fn close_positions(checked: Motion, part: Part, stride: F64) -> List<Position> {
   start = checked.steps[0]
   var positions: List<Position> = [start], ahead = checked.steps[1..].reversed()
   while ahead.pop() is some(next) {
     last = positions[positions.size - 1]
-    if travel(parts, last, next) <= stride {
+    if travel(part, last, next) <= stride {
       positions.push(next)
     } else {
       halfway = motion.turned_to(start, (last.joint_angle(:a) + next.joint_angle(:a)) / 2.0)
@@ -38,12 +32,12 @@ pub fn close_positions(checked: Motion, parts: [Part], stride: F64) -> List<Posi
   positions
 }
 
-// Returns the distance from `spot` to the nearest polygon that a part occupies, or `limit` if
-// that's less. A polygon is at most `stride` nearer than the one before it, so a far one rules out
-// several.
-fn nearest(track: [Shape], stride: F64, spot: Point, limit: F64) -> F64 {
+// Returns the distance from `spot` to the nearest polygon in a track, but no more than `limit`. It
+// stops at the first that's within `near_enough`. A polygon is at most `stride` nearer than the one
+// before it, so a far one rules out several.
+fn nearest(track: [Shape], stride: F64, spot: Point, near_enough: F64, limit: F64) -> F64 {
   var best = limit, index = 0
-  while index < track.size and best > 0.0 {
+  while index < track.size and best > near_enough {
     gap = track[index].polygon_distance(spot)
     best = min(best, gap)
     index += 1 + (((gap - best) / stride).floor().to_int() else panic("distances are finite"))
@@ -64,13 +58,13 @@ pub fn outline(checked: Motion, parts: [Part], cells: Int) -> Sweep {
 
   // Between two positions, a part is within half a cell of one of them. The other half of the
   // clearance covers the error in tracing.
-  positions = close_positions(checked, moving, cell)
-  tracks = moving.map(part => positions.map(position => part.shape_at(position)))
+  tracks = moving.map(part => close_positions(checked, part, cell).map(at => part.shape_at(at)))
   reach = margin + cell
   bounds = Bounds.of(tracks.flat_map(track => track.flat_map(shape => copy shape.corners)))
   loops = contour.trace_edges(bounds.grown(reach + cell), cell, spot => {
-    var gap = reach + cell  // A node that's farther than this isn't next to the outline.
-    for track in tracks { gap = nearest(track, cell, spot, gap) }
+    // Only a node that's within a cell of the outline needs an exact depth.
+    var gap = reach + cell
+    for track in tracks { gap = nearest(track, cell, spot, reach - cell, gap) }
     reach - gap
   })
 

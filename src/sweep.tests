@@ -93,8 +93,8 @@ test "skipping far positions finds the same distance as trying them all" (x: Off
   poses = parallelogram.poses([30.0, 90.0, 150.0]) else panic("can't close")
   checked = motion.step_through(parallelogram.linkage(), poses, 20.0)
   shin = parts.parts_of(checked, knee())[1]
-  track = close_positions(checked, [shin], 0.3).map(position => shin.shape_at(position))
+  track = close_positions(checked, shin, 0.3).map(position => shin.shape_at(position))
   spot = point(F64(x), F64(y))
   plain = track.map(shape => shape.polygon_distance(spot)).min() else panic("it has positions")
-  expect nearest(track, 0.3, spot, 9.0).is_near(min(plain, 9.0), 1e-9)
+  expect nearest(track, 0.3, spot, 0.0, 9.0).is_near(min(plain, 9.0), 1e-9)
 }
