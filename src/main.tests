@@ -80,7 +80,8 @@ test "a bad command line or request exits with 2" with scenarios {
     expect run_command("in.json")
       == refusal(2, `in.json: "min_joint_angle": must be at least 0.1 and below 90`)
     expect run_command("x") == refusal(2, `"x": no such file or folder`)
-    expect run_command("in.json --grid 1") == refusal(2, "--grid must be at least 2 (see --help)")
+    expect run_command("in.json --grid {each(1, 1001)}")
+      == refusal(2, "--grid must be 2 to 1000 (see --help)")
     expect run_command("--help").stdout.starts_with("usage: fourbar")
   })
 }

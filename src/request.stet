@@ -72,8 +72,9 @@ fn Region.has(self, spot: Point) -> Bool {
 
 pub fn Plate.allows(self, pivot: Point) -> Bool { @regions.any(region => region.has(pivot)) }
 
-// How many parts each side of a region is divided into, to find points to try.
-pub type Grid = Int where it >= 2
+// How many parts each side of a region is divided into, to find points to try. The time grows
+// with its fourth power, and the example would take about a day at the limit.
+pub type Grid = Int where 2 <= it <= 1000
 
 // Returns evenly spaced numbers from `low` to exactly `high`.
 fn divide(low: F64, high: F64, grid: Grid) -> List<F64> {
