@@ -55,10 +55,10 @@ fn find_bars(request: Request, grid: Grid) -> List<Bar> {
   bars.filter(bar => is_allowed(bar, request))
 }
 
-// Whether a link's holes are too close together to cut and pin.
+// Whether a link's holes are too close together to cut and pin, by more than a rounding error.
 fn is_cramped(linkage: Linkage, poses: Poses, min_hole_distance: F64) -> Bool {
   start = linkage.position(poses[0])
-  Link.all.any(link => start.length(link) < min_hole_distance)
+  Link.all.any(link => start.length(link) < min_hole_distance - 1e-6)
 }
 
 // Returns the working linkage whose flattest joint stays farthest from flat.

@@ -78,7 +78,7 @@ fn plain_best_angle(request: Request, grid: Grid) -> F64? {
     for other_bar in bars {
       linkage = Linkage { first_bar, other_bar }
       stepped = motion.step_through(linkage, poses, request.min_joint_angle) catch _ { continue }
-      if Link.all.all(link => stepped.steps[0].length(link) >= request.min_hole_distance) {
+      if Link.all.all(link => stepped.steps[0].length(link) >= request.min_hole_distance - 1e-6) {
         angles.push(stepped.flattest_angle())
       }
     }
@@ -110,4 +110,9 @@ test "the search does as well as stepping every candidate" (nudges: [Nudge; 6], 
 
 test "the example has a linkage, so the comparison above isn't empty" {
   expect best_linkage(knee(), 5).flattest_angle() >= 20.0
+}
+
+test "holes that are exactly the least distance apart are accepted, however it rounds" {
+  request = Request { ..rocker_request([F64(each(60..80)), 100.0, 140.0]), min_hole_distance: 25.0 }
+  expect lengths(best_linkage(request, 2))[1] == "25.000"
 }
