@@ -44,7 +44,7 @@ test "if no linkage works, it says why, and names an angle that would" with scen
         5,920 put two holes of a link closer than 30 mm
         841 would jam, pass through flat or have to be taken apart
         142 would fold a joint flatter than 29.5°
-      The best of those stays 29.4° from flat. Try larger regions, or a finer --grid.
+      The best of those stays 29.4° from flat. Try other regions, or a finer --grid.
       """
     expect run_command("in.json --grid 8") == refusal(1, message)
 
@@ -70,7 +70,7 @@ test "poses of a plain hinge are pointed out" with scenarios {
 test "a plate that slides in a straight line has no bars" with scenarios {
   with_request(request_for([(0, 0, 30), (10, 10, 30), (30, 30, 30)]), () => {
     message = "no linkage: it needs 2 bars with both ends in the regions, and 0 fit. "
-      + "Try larger regions, or a finer --grid."
+      + "Try other regions, or a finer --grid."
     expect run_command("in.json") == refusal(1, message)
   })
 }

@@ -56,7 +56,7 @@ pub fn no_linkage(request: Request, tally: Tally) -> Text {
 
   if tally.bars < 2 {
     return "no linkage: it needs 2 bars with both ends in the regions, and {tally.bars} fit. "
-      + "Try larger regions, or a finer --grid."
+      + "Try other regions, or a finer --grid."
   }
 
   var text = "no linkage: {tally.bars.with_commas()} bars fit the regions, but of their pairs\n"
@@ -74,5 +74,5 @@ pub fn no_linkage(request: Request, tally: Tally) -> Text {
     text.add("The best of those stays {degrees(tally.best_too_flat)} from flat. ")
   }
 
-  text + "Try larger regions, or a finer --grid."
+  text + "Try other regions, or a finer --grid."
 }

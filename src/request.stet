@@ -73,7 +73,7 @@ fn Region.has(self, spot: Point) -> Bool {
 pub fn Plate.allows(self, pivot: Point) -> Bool { @regions.any(region => region.has(pivot)) }
 
 // How many parts each side of a region is divided into, to find points to try. The time grows
-// with its fourth power, and the example would take about a day at the limit.
+// with its fourth power, and the example would take hours at the limit.
 pub type Grid = Int where 2 <= it <= 1000
 
 // Returns evenly spaced numbers from `low` to exactly `high`.
