@@ -17,3 +17,22 @@
 4. Every pivot sits in a region that I allowed.
 5. The templates are full size: the holes are as far apart on paper as their labels say.
 6. No moving part ever leaves the outline of the swept space.
+
+## Other rules
+- The steps turn bar AB by at most 1° each, and the three poses are among them.
+- A pose's angle counts modulo 360°. Between the poses, the shin plate goes wherever the linkage
+  takes it, which may be past the first or the last pose's angle.
+- A is never to the right of D. Of equally good linkages, the one whose A is farthest left wins.
+- A region includes its edge, and may be just a line or a point. That suits one of the plates at a
+  time, since the other end of each bar is worked out and needs some room.
+- A plate is the smallest convex shape that leaves its margin around its holes, its origin and its
+  `covers`. It may reach outside the regions, which only limit pivots.
+- The templates go on the smallest of A4 to A0 that holds them upright, or else on a larger page.
+  They're never scaled or split. The other two drawings are as large as their contents.
+- The swept outline leaves out the thigh plate, and errs outward by about 1/600 of its longer side.
+- Lengths are printed to 0.01 mm. Angles from flat are rounded down to 0.1°.
+- A request is refused if it has an unknown field, two equal poses, a coordinate or a size beyond a
+  kilometer, a width, diameter or distance under 0.01 mm, a `min_joint_angle` under 0.1° or from 90°
+  up, or a hole as large as `link_width` or `min_hole_distance`.
+- A run that finds no linkage saves nothing, and leaves any earlier drawings. Each file is replaced
+  whole, but a run that's stopped or exits with 3 may have replaced only some of the three.
