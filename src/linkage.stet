@@ -92,3 +92,14 @@ pub fn Linkage.position(self, shin: Pose) -> Position {
     d: @other_bar.fixed,
   }
 }
+
+// Returns how far apart a link's holes have to be for the shin plate to be in this pose.
+pub fn Linkage.hole_distance(self, link: Link, shin: Pose) -> F64 {
+  (first, other) = (@first_bar, @other_bar)
+  match link {
+    :thigh => distance(first.fixed, other.fixed)
+    :shin => distance(first.attachment, other.attachment)
+    :first_bar => distance(first.fixed, shin.place(first.attachment))
+    :other_bar => distance(other.fixed, shin.place(other.attachment))
+  }
+}

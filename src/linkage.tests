@@ -47,3 +47,14 @@ test "only the attachment points move with the shin" {
 
   expect linkage.position(Pose(10.0, 10.0, 0.0)) == leaning
 }
+
+test "a linkage's hole distances are those between its pivots" {
+  linkage = Linkage {
+    first_bar: Bar { fixed: point(1.0, 1.0), attachment: point(2.0, 1.0) },
+    other_bar: Bar { fixed: point(13.0, 6.0), attachment: point(6.0, -2.0) },
+  }
+
+  // B is at (7, 9), and C is at (10, 13).
+  expect Link.all.map(link => linkage.hole_distance(link, Pose(8.0, 7.0, 90.0)).to_fixed(3))
+    == ["13.000", "10.000", "5.000", "7.616"]
+}

@@ -1,12 +1,12 @@
 // Steps a linkage through its motion, by turning bar AB and letting the other links follow.
 import ./geometry { Pose, Side, direction, distance, meeting_point }
-import ./linkage { Linkage, Pivot, Position }
+import ./linkage { Link, Linkage, Pivot, Position }
 
 // Bar AB turns by at most this many degrees between two checked steps.
 const max_step_degrees = 1.0
 
-// A pose is reached if both attachment points come within this many millimeters of it.
-const reach_tolerance = 0.001
+// A pivot's place or a link's length may be off by this many millimeters, from rounding.
+const tolerance = 0.001
 
 pub type Poses = [Pose; 3]
 
@@ -25,9 +25,19 @@ pub type Motion {
 }
   // It reaches the three poses in order.
   claim 0 < @second_pose_step < @steps.size - 1
-  claim reaches(@steps[0], @linkage, @poses[0])
-  claim reaches(@steps[@second_pose_step], @linkage, @poses[1])
-  claim reaches(@steps[@steps.size - 1], @linkage, @poses[2])
+  claim is_in_pose(@steps[0], @linkage, @poses[0])
+  claim is_in_pose(@steps[@second_pose_step], @linkage, @poses[1])
+  claim is_in_pose(@steps[@steps.size - 1], @linkage, @poses[2])
+
+  // The steps are all one linkage: A and D never move, and no link stretches or shrinks.
+  claim every step in @steps {
+    identical(step.a, @linkage.first_bar.fixed) and identical(step.d, @linkage.other_bar.fixed)
+  }
+  claim every step in @steps {
+    every link: Link {
+      (step.length(link) - @linkage.hole_distance(link, @poses[0])).abs() <= 0.001
+    }
+  }
 
   // It isn't taken apart: each joint keeps bending the way that it does in the first pose.
   claim every step in @steps { step.bends_like(@linkage.position(@poses[0])) }
@@ -37,9 +47,20 @@ pub type Motion {
     every pivot: Pivot { step.angle_from_flat(pivot) >= @allowed_angle }
   }
 
+// The claims have their own words and limits, so that a slip in a check below can't loosen them.
+spec fn is_in_pose(step: Position, linkage: Linkage, pose: Pose) -> Bool {
+  distance(step.b, pose.place(linkage.first_bar.attachment)) <= 0.001
+    and distance(step.c, pose.place(linkage.other_bar.attachment)) <= 0.001
+}
+
 fn reaches(step: Position, linkage: Linkage, pose: Pose) -> Bool {
   wanted = linkage.position(pose)
-  distance(step.b, wanted.b) <= reach_tolerance and distance(step.c, wanted.c) <= reach_tolerance
+  distance(step.b, wanted.b) <= tolerance and distance(step.c, wanted.c) <= tolerance
+}
+
+// Whether each link is as long as when the linkage was put together in this pose.
+fn keeps_lengths(step: Position, linkage: Linkage, pose: Pose) -> Bool {
+  Link.all.all(link => (step.length(link) - linkage.hole_distance(link, pose)).abs() <= tolerance)
 }
 
 // Returns where the linkage that was put together at `start` is once its joint A is at this angle.
@@ -55,6 +76,9 @@ pub fn turned_to(start: Position, degrees_at_a: F64) -> Position? {
 // Adds the steps that turn joint A from one angle to another. The last is at `to`.
 fn add_steps(edit steps: List<Position>, start: Position, from: F64, to: F64) {
   claim if succeeds { steps.size > old steps.size }
+  claim if every step in old steps { identical(step.a, start.a) and identical(step.d, start.d) } {
+    every step in steps { identical(step.a, start.a) and identical(step.d, start.d) }
+  }
 
   turns = ((to - from).abs() / max_step_degrees).floor()
   count = 1 + (turns.to_int(0, 360) else panic("joint angles differ by at most a full turn"))
@@ -109,6 +133,7 @@ pub fn step_through(linkage: Linkage, poses: Poses, allowed_angle: F64) -> Motio
   add_steps(edit steps, start, second, third)
 
   is_one_assembly = steps.all(step => step.bends_like(start))
+    and steps.all(step => keeps_lengths(step, linkage, poses[0]))
     and reaches(steps[0], linkage, poses[0])
     and reaches(steps[second_pose_step], linkage, poses[1])
     and reaches(steps[steps.size - 1], linkage, poses[2])
@@ -119,6 +144,8 @@ pub fn step_through(linkage: Linkage, poses: Poses, allowed_angle: F64) -> Motio
 
   Motion { linkage, poses, allowed_angle, steps, second_pose_step }
 }
+
+pub fn Motion.hole_distance(self, link: Link) -> F64 { @linkage.hole_distance(link, @poses[0]) }
 
 // Returns how near to flat any joint comes, in degrees.
 pub fn Motion.flattest_angle(self) -> F64 { flattest_angle(@steps) }

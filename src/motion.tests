@@ -1,4 +1,4 @@
-import ./linkage { Link }
+import ./geometry { point }
 import ./samples { Dimensions, parallelogram }
 
 fn step_by(sizes: Dimensions, degrees: [F64; 3], allowed_angle: F64) -> Motion {
@@ -41,6 +41,28 @@ test "a linkage that locks between two poses is rejected" {
 test "a joint that passes through flat between two steps is caught" {
   sizes = Dimensions { thigh: 60.0, first_bar: 20.0, shin: 50.0, other_bar: 50.0 }
   expect step_by(sizes, [20.5, 10.5, -10.5], 0.001) fails :jams
+}
+
+test "a pose that would stretch a link is rejected" {
+  var poses = parallelogram.poses([50.0, 80.0, 110.0]) else panic("can't close")
+  poses[each(1, 2)].origin += point(0.0, each(-0.002, 0.002))
+  expect step_through(parallelogram.linkage(), poses, 1.0) fails :jams
+}
+
+test "a step in which any pivot strays doesn't keep the links' lengths" {
+  (linkage, pose) = (parallelogram.linkage(), Pose(0.0, 30.0, 0.0))
+  var step = linkage.position(pose)
+  expect keeps_lengths(step, linkage, pose)
+
+  shift = each(point(0.002, 0.0), point(0.0, -0.002), point(F64.nan(), 0.0))
+  match each(Pivot.all) {
+    :a => step.a += shift
+    :b => step.b += shift
+    :c => step.c += shift
+    :d => step.d += shift
+  }
+
+  expect not keeps_lengths(step, linkage, pose)
 }
 
 type Length = Int where 10 <= it <= 60
