@@ -5,6 +5,9 @@ import ./linkage { Link, Linkage, Pivot, Position }
 // Bar AB turns by at most this many degrees between two checked steps.
 const max_step_degrees = 1.0
 
+// Steps are planned a little shorter, so that rounding can't take one past the limit.
+const planned_step_degrees = 0.9999
+
 // A pivot's place or a link's length may be off by this many millimeters, from rounding.
 const tolerance = 0.001
 
@@ -39,6 +42,9 @@ pub type Motion {
     }
   }
 
+  // Bar AB turns the same way at every step, and by at most a degree.
+  claim is_steady(@steps, true) or is_steady(@steps, false)
+
   // It isn't taken apart: each joint keeps bending the way that it does in the first pose.
   claim every step in @steps { step.bends_like(@linkage.position(@poses[0])) }
 
@@ -53,6 +59,13 @@ spec fn is_in_pose(step: Position, linkage: Linkage, pose: Pose) -> Bool {
     and distance(step.c, pose.place(linkage.other_bar.attachment)) <= 0.001
 }
 
+spec fn is_steady(steps: [Position], is_rising: Bool) -> Bool {
+  every i in 1..steps.size {
+    turn = steps[i].joint_angle(:a) - steps[i - 1].joint_angle(:a)
+    if is_rising { 0.0 < turn <= 1.0 } else { -1.0 <= turn < 0.0 }
+  }
+}
+
 fn reaches(step: Position, linkage: Linkage, pose: Pose) -> Bool {
   wanted = linkage.position(pose)
   distance(step.b, wanted.b) <= tolerance and distance(step.c, wanted.c) <= tolerance
@@ -61,6 +74,19 @@ fn reaches(step: Position, linkage: Linkage, pose: Pose) -> Bool {
 // Whether each link is as long as when the linkage was put together in this pose.
 fn keeps_lengths(step: Position, linkage: Linkage, pose: Pose) -> Bool {
   Link.all.all(link => (step.length(link) - linkage.hole_distance(link, pose)).abs() <= tolerance)
+}
+
+// Whether each step turns joint A a little farther, the way that's given.
+fn turns_steadily(steps: [Position], is_rising: Bool) -> Bool {
+  claim result == is_steady(steps, is_rising)
+
+  for i in 1..steps.size {
+    degrees = steps[i].joint_angle(:a) - steps[i - 1].joint_angle(:a)
+    is_onward = if is_rising { degrees > 0.0 } else { degrees < 0.0 }
+    if not (is_onward and degrees.abs() <= max_step_degrees) { return false }
+  }
+
+  true
 }
 
 // Returns where the linkage that was put together at `start` is once its joint A is at this angle.
@@ -80,8 +106,8 @@ fn add_steps(edit steps: List<Position>, start: Position, from: F64, to: F64) {
     every step in steps { identical(step.a, start.a) and identical(step.d, start.d) }
   }
 
-  turns = ((to - from).abs() / max_step_degrees).floor()
-  count = 1 + (turns.to_int(0, 360) else panic("joint angles differ by at most a full turn"))
+  turns = ((to - from).abs() / planned_step_degrees).floor()
+  count = 1 + (turns.to_int(0, 361) else panic("joint angles differ by at most a full turn"))
   for step in 1..count + 1 {
     degrees = from + (to - from) * F64(step) / F64(count)
     steps.push(turned_to(start, degrees) else fail Rejection.jams)
@@ -134,6 +160,7 @@ pub fn step_through(linkage: Linkage, poses: Poses, allowed_angle: F64) -> Motio
 
   is_one_assembly = steps.all(step => step.bends_like(start))
     and steps.all(step => keeps_lengths(step, linkage, poses[0]))
+    and turns_steadily(steps, first < third)
     and reaches(steps[0], linkage, poses[0])
     and reaches(steps[second_pose_step], linkage, poses[1])
     and reaches(steps[steps.size - 1], linkage, poses[2])

@@ -65,6 +65,29 @@ test "a step in which any pivot strays doesn't keep the links' lengths" {
   expect not keeps_lengths(step, linkage, pose)
 }
 
+test "steps that jump, stand still or turn back aren't steady" {
+  start = parallelogram.linkage().position(Pose(0.0, 30.0, 0.0))
+  way = each(1.0, -1.0)
+  cases: List<([F64; 3], Bool)> = [
+    ([0.0, 0.999, 1.0], true),
+    ([0.0, 1.001, 1.5], false),
+    ([0.0, 0.5, 1.501], false),
+    ([0.0, 0.5, 0.5], false),
+    ([0.0, 0.5, 0.499], false),
+    ([0.0, -0.5, -1.0], false),
+  ]
+  for (turns, expected) in cases {
+    steps = turns.map(degrees => turned_to(start, 90.0 + way * degrees) else panic("can't close"))
+    expect turns_steadily(steps, way > 0.0) == expected
+  }
+}
+
+test "poses that are a whole number of degrees apart are accepted, however it rounds" {
+  from = F64(each(20..80))
+  motion = step_by(parallelogram, [from, from + 30.0, from + 70.0], 10.0)
+  expect motion.steps.size == 73
+}
+
 type Length = Int where 10 <= it <= 60
 type Degrees = Int where 1 <= it <= 179
 
