@@ -31,7 +31,7 @@ fn describe_pivot(motion: Motion, pivot: Pivot) -> Text {
 pub fn summary(motion: Motion) -> Text {
   var text = "Hole distances\n"
   for link in Link.all {
-    length = millimeters(motion.steps[0].length(link))
+    length = millimeters(motion.hole_distance(link))
     text.add("  {link.label().pad_end(14)} {length.pad_start(8)} mm\n")
   }
 

@@ -55,10 +55,17 @@ fn find_bars(request: Request, grid: Grid) -> List<Bar> {
   bars.filter(bar => is_allowed(bar, request))
 }
 
+// Whether no link's holes are closer than `least`, apart from rounding.
+pub spec fn keeps_holes_apart(linkage: Linkage, poses: Poses, least: F64) -> Bool {
+  opaque
+  every link: Link { linkage.hole_distance(link, poses[0]) >= least - 1e-6 }
+}
+
 // Whether a link's holes are too close together to cut and pin, by more than a rounding error.
 fn is_cramped(linkage: Linkage, poses: Poses, min_hole_distance: F64) -> Bool {
-  start = linkage.position(poses[0])
-  Link.all.any(link => start.length(link) < min_hole_distance - 1e-6)
+  claim result == not keeps_holes_apart(linkage, poses, min_hole_distance)
+
+  not Link.all.all(link => linkage.hole_distance(link, poses[0]) >= min_hole_distance - 1e-6)
 }
 
 // Returns the working linkage whose flattest joint stays farthest from flat.
@@ -75,6 +82,11 @@ pub fn best_linkage(request: Request, grid: Grid) -> Motion {
       and request.thigh.allows(result.linkage.other_bar.fixed)
       and request.shin.allows(result.linkage.first_bar.attachment)
       and request.shin.allows(result.linkage.other_bar.attachment)
+  }
+
+  // No link's holes are closer than the engineer allows.
+  claim if succeeds {
+    keeps_holes_apart(result.linkage, result.poses, request.min_hole_distance)
   }
 
   poses = request.shin_poses()

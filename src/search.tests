@@ -116,3 +116,15 @@ test "holes that are exactly the least distance apart are accepted, however it r
   request = Request { ..rocker_request([F64(each(60..80)), 100.0, 140.0]), min_hole_distance: 25.0 }
   expect lengths(best_linkage(request, 2))[1] == "25.000"
 }
+
+test "whichever link is the shortest, it has to keep the least distance between its holes" {
+  sizes = each(
+    Dimensions { thigh: 25.0, first_bar: 40.0, shin: 35.0, other_bar: 45.0 },
+    Dimensions { thigh: 45.0, first_bar: 25.0, shin: 40.0, other_bar: 35.0 },
+    Dimensions { thigh: 45.0, first_bar: 35.0, shin: 25.0, other_bar: 40.0 },
+    Dimensions { thigh: 45.0, first_bar: 35.0, shin: 40.0, other_bar: 25.0 },
+  )
+  request = asking_for(sizes, sizes.poses([60.0, 70.0, 80.0]) else panic("can't close"))
+  expect lengths(best_linkage(Request { ..request, min_hole_distance: 25.0 }, 2)).has("25.000")
+  expect tally(Request { ..request, min_hole_distance: 25.00001 }) == Tally { bars: 2, cramped: 1 }
+}
