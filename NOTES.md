@@ -23,6 +23,7 @@
 - A pose's angle counts modulo 360°. Between the poses, the shin plate goes wherever the linkage
   takes it, which may be past the first or the last pose's angle.
 - A is never to the right of D. Of equally good linkages, the one whose A is farthest left wins.
+  Linkages are equally good if their flattest angles round to the same millionth of a degree.
 - A region includes its edge, and may be just a line or a point. That suits one of the plates at a
   time, since the other end of each bar is worked out and needs some room.
 - A plate is the smallest convex shape that leaves its margin around its holes, its origin and its

@@ -68,7 +68,11 @@ fn is_cramped(linkage: Linkage, poses: Poses, min_hole_distance: F64) -> Bool {
   not Link.all.all(link => linkage.hole_distance(link, poses[0]) >= min_hole_distance - 1e-6)
 }
 
-// Returns the working linkage whose flattest joint stays farthest from flat.
+// Linkages are compared to a millionth of a degree, so that rounding errors don't settle a tie.
+fn score(flattest_angle: F64) -> F64 { flattest_angle.round_to(6) }
+
+// Returns the working linkage whose flattest joint stays farthest from flat. Of equally good ones,
+// it's the one whose A is farthest left.
 pub fn best_linkage(request: Request, grid: Grid) -> Motion {
   // The motion was checked against the engineer's own poses and angle.
   claim if succeeds {
@@ -91,7 +95,7 @@ pub fn best_linkage(request: Request, grid: Grid) -> Motion {
 
   poses = request.shin_poses()
   bars = find_bars(request, grid)
-  var tally = Tally { bars: bars.size }, best: Motion? = none, best_angle = 0.0
+  var tally = Tally { bars: bars.size }, best: Motion? = none, best_score = 0.0
   for i, first_bar in bars {
     for other_bar in bars[i + 1..] {
       linkage = Linkage { first_bar, other_bar }
@@ -106,15 +110,15 @@ pub fn best_linkage(request: Request, grid: Grid) -> Motion {
         continue
       }
 
-      if angle_at_poses <= best_angle { continue }
+      if score(angle_at_poses) <= best_score { continue }
 
       candidate = motion.step_through(linkage, poses, request.min_joint_angle) catch rejection {
         tally.add(rejection)
         continue
       }
 
-      if candidate.flattest_angle() > best_angle {
-        best_angle = candidate.flattest_angle()
+      if score(candidate.flattest_angle()) > best_score {
+        best_score = score(candidate.flattest_angle())
         best = candidate
       }
     }

@@ -128,3 +128,52 @@ test "whichever link is the shortest, it has to keep the least distance between 
   expect lengths(best_linkage(Request { ..request, min_hole_distance: 25.0 }, 2)).has("25.000")
   expect tally(Request { ..request, min_hole_distance: 25.00001 }) == Tally { bars: 2, cramped: 1 }
 }
+
+// A request that's its own mirror image, so that each linkage has a twin that's just as good.
+fn symmetric_request(height: F64, degrees: F64) -> Request {
+  plate = Plate { regions: [:box(Box { x: [-60.0, 60.0], y: [-60.0, 60.0] })] }
+  Request {
+    poses: [
+      ShinPose { x: -15.0, y: 0.0, angle: -degrees },
+      ShinPose { x: 0.0, y: height, angle: 0.0 },
+      ShinPose { x: 15.0, y: 0.0, angle: degrees },
+    ],
+    thigh: plate,
+    shin: plate,
+    min_joint_angle: 5.0,
+  }
+}
+
+test "of a linkage and its mirror image, the one whose A is farther left wins" {
+  found = best_linkage(symmetric_request(F64(each(4..10)), each(15.0, 20.0)), 6).linkage
+  (a, d) = (found.first_bar.fixed, found.other_bar.fixed)
+  expect a.x <= d.x
+
+  // The twin's A is the mirror image of this D.
+  expect a.x <= -d.x + 1e-9
+}
+
+// The plate slides, so any two of its points make a parallelogram. These three are in a row, and
+// `lean` lifts the last one, which makes the pair on the right a little squarer or a little
+// flatter.
+fn chosen_from_a_row(first_x: F64, lean: F64) -> Text {
+  poses = parallelogram.poses([50.0, 80.0, 110.0]) else panic("can't close")
+  request = Request {
+    ..asking_for(parallelogram, poses),
+    thigh: Plate { regions: [:box(Box { x: [-99.0, 199.0], y: [-9.0, 9.0] })] },
+    shin: Plate {
+      regions: [spot(first_x + 60.0, lean), spot(first_x, 0.0), spot(first_x + 30.0, 0.0)],
+    },
+  }
+
+  (best_linkage(request, 2).linkage.first_bar.attachment.x - first_x).to_fixed(0)
+}
+
+test "of equally good linkages the leftmost wins, however it rounds" {
+  expect chosen_from_a_row(F64(each(0..40)) * 0.7, 0.0) == "0"
+}
+
+test "a linkage on the right wins if it's only a little better" {
+  expect chosen_from_a_row(0.0, -0.00001) == "30"
+  expect chosen_from_a_row(0.0, 0.00001) == "0"
+}
