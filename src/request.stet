@@ -64,6 +64,8 @@ fn to_point(pair: Pair) -> Point { point(pair[0], pair[1]) }
 pub fn Plate.covered_points(self) -> List<Point> { @covers.map(to_point) }
 
 fn Region.has(self, spot: Point) -> Bool {
+  claim if result { not spot.x.is_nan() and not spot.y.is_nan() }
+
   match self {
     :box(box) => box.x[0] <= spot.x <= box.x[1] and box.y[0] <= spot.y <= box.y[1]
     :circle(circle) => distance(to_point(circle.center), spot) <= circle.radius

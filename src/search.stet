@@ -31,12 +31,19 @@ fn is_allowed(bar: Bar, request: Request) -> Bool {
   request.thigh.allows(bar.fixed) and request.shin.allows(bar.attachment)
 }
 
+spec fn runs_left_to_right(bars: [Bar]) -> Bool {
+  every i in 0..bars.size {
+    every j in i..bars.size { bars[i].fixed.x <= bars[j].fixed.x }
+  }
+}
+
 // Returns the bars that keep their length in all three poses, from left to right. A point on the
 // shin visits three places, and its fixed pivot is the center of the circle through them. The same
 // holds with the plates swapped, which finds bars for a thigh region that the shin's grid would
 // miss.
 fn find_bars(request: Request, grid: Grid) -> List<Bar> {
   claim every bar in result { is_allowed(bar, request) }
+  claim runs_left_to_right(result)
 
   [first, second, third] = request.shin_poses()
   var bars = List<Bar>()
@@ -51,8 +58,10 @@ fn find_bars(request: Request, grid: Grid) -> List<Bar> {
     if center is some(attachment) { bars.push(Bar { fixed, attachment }) }
   }
 
+  bars.retain(bar => is_allowed(bar, request))
+  prove every bar in bars { not bar.fixed.x.is_nan() }
   bars.sort_by(bar => bar.fixed.x)
-  bars.filter(bar => is_allowed(bar, request))
+  bars
 }
 
 // Whether no link's holes are closer than `least`, apart from rounding.
@@ -70,6 +79,107 @@ fn is_cramped(linkage: Linkage, poses: Poses, min_hole_distance: F64) -> Bool {
 
 // Linkages are compared to a millionth of a degree, so that rounding errors don't settle a tie.
 fn score(flattest_angle: F64) -> F64 { flattest_angle.round_to(6) }
+
+// Returns a linkage's score, or none if it's rejected. It's for the claims, and takes no shortcut.
+fn plain_score(linkage: Linkage, request: Request) -> F64? {
+  poses = request.shin_poses()
+  if is_cramped(linkage, poses, request.min_hole_distance) { return none }
+  at_poses = motion.check_poses(linkage, poses, request.min_joint_angle) catch _ { return none }
+  stepped = motion.step_through(linkage, poses, request.min_joint_angle) catch _ { return none }
+  min(score(at_poses), score(stepped.flattest_angle()))
+}
+
+// Whether a rival should have been chosen over `best`: it scores higher, or the same with its A
+// farther left. If nothing was chosen, any working linkage should have been.
+spec fn beats(rival: Linkage, best: Motion?, request: Request) -> Bool {
+  opaque
+  own = plain_score(rival, request) else return false
+  chosen = best else return own > 0.0
+  top = plain_score(chosen.linkage, request) else return true
+  own > top or (own == top and rival.first_bar.fixed.x < chosen.linkage.first_bar.fixed.x)
+}
+
+// Whether `best` holds against each pair whose first bar is before `end`.
+spec fn is_unbeaten(best: Motion?, bars: [Bar], end: Int, request: Request) -> Bool {
+  every i in 0..min(end, bars.size) {
+    every j in i + 1..bars.size {
+      not beats(Linkage { first_bar: bars[i], other_bar: bars[j] }, best, request)
+    }
+  }
+}
+
+// Whether a motion keeps the rules that `best_linkage` claims.
+spec fn is_sound(found: Motion, request: Request) -> Bool {
+  opaque
+  (first, other) = (found.linkage.first_bar, found.linkage.other_bar)
+  identical(found.poses, request.shin_poses())
+    and identical(found.allowed_angle, request.min_joint_angle)
+    and is_allowed(first, request)
+    and is_allowed(other, request)
+    and keeps_holes_apart(found.linkage, found.poses, request.min_hole_distance)
+    and first.fixed.x <= other.fixed.x
+}
+
+// What the search knows of its best linkage so far, once it has come to bar `next`.
+spec fn leads(best: Motion?, best_score: F64, bars: [Bar], next: Int, request: Request) -> Bool {
+  found = best else return best_score == 0.0
+  is_sound(found, request)
+    and identical(plain_score(found.linkage, request), best_score)
+    and best_score > 0.0
+    and every i in max(next, 0)..bars.size { found.linkage.first_bar.fixed.x <= bars[i].fixed.x }
+}
+
+fn best_pair(bars: [Bar], request: Request) -> Motion {
+  proved require runs_left_to_right(bars), every bar in bars { is_allowed(bar, request) }
+  claim if succeeds { is_sound(result, request) }
+  claim is_unbeaten(if succeeds { result } else { none }, bars, bars.size, request)
+
+  poses = request.shin_poses()
+  var tally = Tally { bars: bars.size }, best: Motion? = none, best_score = 0.0
+  for i, first_bar in bars {
+    invariant leads(best, best_score, bars, i, request), is_unbeaten(best, bars, i, request)
+
+    for j in i + 1..bars.size {
+      invariant leads(best, best_score, bars, i, request), is_unbeaten(best, bars, i, request)
+      invariant every tried in i + 1..j {
+        not beats(Linkage { first_bar, other_bar: bars[tried] }, best, request)
+      }
+
+      linkage = Linkage { first_bar, other_bar: bars[j] }
+      if is_cramped(linkage, poses, request.min_hole_distance) {
+        tally.cramped += 1
+        continue
+      }
+
+      // The poses are among the steps, so stepping can only find a flatter joint than they have.
+      angle_at_poses = motion.check_poses(linkage, poses, request.min_joint_angle) catch rejection {
+        tally.add(rejection)
+        continue
+      }
+
+      if score(angle_at_poses) <= best_score { continue }
+
+      candidate = motion.step_through(linkage, poses, request.min_joint_angle) catch rejection {
+        tally.add(rejection)
+        continue
+      }
+
+      candidate_score = min(score(angle_at_poses), score(candidate.flattest_angle()))
+      prove identical(plain_score(linkage, request), candidate_score)
+      if candidate_score > best_score {
+        prove is_sound(candidate, request)
+        prove every rival: Linkage {
+          if beats(rival, candidate, request) { beats(rival, best, request) }
+        }
+
+        best_score = candidate_score
+        best = candidate
+      }
+    }
+  }
+
+  best else fail NoLinkage { tally }
+}
 
 // Returns the working linkage whose flattest joint stays farthest from flat. Of equally good ones,
 // it's the one whose A is farthest left.
@@ -93,36 +203,14 @@ pub fn best_linkage(request: Request, grid: Grid) -> Motion {
     keeps_holes_apart(result.linkage, result.poses, request.min_hole_distance)
   }
 
-  poses = request.shin_poses()
-  bars = find_bars(request, grid)
-  var tally = Tally { bars: bars.size }, best: Motion? = none, best_score = 0.0
-  for i, first_bar in bars {
-    for other_bar in bars[i + 1..] {
-      linkage = Linkage { first_bar, other_bar }
-      if is_cramped(linkage, poses, request.min_hole_distance) {
-        tally.cramped += 1
-        continue
-      }
-
-      // The poses are among the steps, so stepping can only find a flatter joint than they have.
-      angle_at_poses = motion.check_poses(linkage, poses, request.min_joint_angle) catch rejection {
-        tally.add(rejection)
-        continue
-      }
-
-      if score(angle_at_poses) <= best_score { continue }
-
-      candidate = motion.step_through(linkage, poses, request.min_joint_angle) catch rejection {
-        tally.add(rejection)
-        continue
-      }
-
-      if score(candidate.flattest_angle()) > best_score {
-        best_score = score(candidate.flattest_angle())
-        best = candidate
-      }
-    }
+  // A is never to the right of D.
+  claim if succeeds {
+    result.linkage.first_bar.fixed.x <= result.linkage.other_bar.fixed.x
   }
 
-  best else fail NoLinkage { tally }
+  // No pair of the bars that were found is better, and it only fails if no pair works.
+  spec bars = find_bars(request, grid)
+  claim is_unbeaten(if succeeds { result } else { none }, bars, bars.size, request)
+
+  best_pair(find_bars(request, grid), request)
 }
