@@ -1,11 +1,46 @@
 // Plane geometry. Lengths are in millimeters, y points up, and angles run counterclockwise.
 import vectors { Vec2 }
 
+part proofs/geometry
+
 pub type Point = Vec2<F64>
 
 pub fn point(x: F64, y: F64) -> Point { Point { x, y } }
 
 pub fn distance(from: Point, to: Point) -> F64 { (to - from).length() }
+
+// Proofs about rounding need a limit on coordinates. A request's own limits are far inside this
+// one.
+pub fn is_in_range(spot: Point) -> Bool { spot.x.abs() <= 1e8 and spot.y.abs() <= 1e8 }
+
+// Whether two points are within `error` of each other, both across and up.
+pub spec fn is_within(first: Point, second: Point, error: F64) -> Bool {
+  (first.x - second.x).abs() <= error and (first.y - second.y).abs() <= error
+}
+
+// Whether two points are far enough apart for the direction between them to be exact.
+pub spec fn are_apart(from: Point, to: Point) -> Bool {
+  is_in_range(from) and is_in_range(to) and distance(from, to) >= 0.008
+}
+
+pub spec fn is_unit(vector: Point) -> Bool {
+  vector.x.abs() <= 1.001
+    and vector.y.abs() <= 1.001
+    and (vector.length_squared() - 1.0).abs() <= 1e-14
+}
+
+// Returns the unit vector that points from one point to another.
+pub fn toward(from: Point, to: Point) -> Point {
+  claim if are_apart(from, to) {
+    is_unit(result)
+      and distance(from, to) <= 3e8
+      and is_within(from + result * distance(from, to), to, 1e-6)
+  }
+
+  length = distance(from, to)
+  if not (length > 0.0) { panic("a link's holes are apart") }
+  (to - from) / length
+}
 
 // Returns the unit vector at this angle from the x axis.
 pub fn direction(radians: F64) -> Point { point(radians.cos(), radians.sin()) }
@@ -19,6 +54,45 @@ pub fn Pose.new(x: F64, y: F64, degrees: F64) -> Pose {
 
 // Returns where a point of the part is when the part is in this pose.
 pub fn Pose.place(self, on_part: Point) -> Point { @origin + on_part.rotate(@x_axis) }
+
+// Whether a part's two points are as far apart as two places, but for rounding.
+pub spec fn spans(from: Point, to: Point, from_place: Point, to_place: Point) -> Bool {
+  are_apart(from, to)
+    and are_apart(from_place, to_place)
+    and (distance(from_place, to_place) - distance(from, to)).abs() <= 0.0011
+}
+
+// Returns the pose that lays a part's points `from` and `to` on two places that they span.
+pub fn Pose.laying(from: Point, to: Point, from_place: Point, to_place: Point) -> Pose {
+  claim if spans(from, to, from_place, to_place) {
+    is_rigid(result.x_axis)
+      and is_within(result.place(from), from_place, 0.002)
+      and is_within(result.place(to), to_place, 0.002)
+  }
+
+  (own, placed) = (toward(from, to), toward(from_place, to_place))
+  x_axis = turn_between(own, placed)
+  spec (length, gap) = (distance(from, to), distance(from_place, to_place))
+  proof if spans(from, to, from_place, to_place) {
+    both_land(from, to, from_place, to_place, own, placed, x_axis, length, gap)
+  }
+
+  Pose { origin: from_place - from.rotate(x_axis), x_axis }
+}
+
+// Whether turning a part by this vector leaves its size alone.
+pub spec fn is_rigid(turn: Point) -> Bool { (turn.length_squared() - 1.0).abs() <= 1e-12 }
+
+spec fn turns_onto(turn: Point, from: Point, to: Point) -> Bool {
+  turn.x.abs() <= 3.0 and turn.y.abs() <= 3.0 and is_within(from.rotate(turn), to, 1e-13)
+}
+
+// Returns the rotation that takes one unit vector to another.
+fn turn_between(from: Point, to: Point) -> Point {
+  claim if is_unit(from) and is_unit(to) { turns_onto(result, from, to) and is_rigid(result) }
+
+  point(from.dot(to), from.cross(to))
+}
 
 // Returns the point of the part that lies over `place`. This undoes `Pose.place`.
 pub fn Pose.locate(self, place: Point) -> Point {

@@ -45,3 +45,9 @@ test "a part that turns has a center, and one that slides has none" {
   expect start.turning_center(Pose(2.0, 4.0, 90.0)) is some(at) and is_near(at, point(2.0, 1.0))
   expect start.turning_center(Pose(2.0, 4.0, 0.0)) is none
 }
+
+test "a part is laid face up on two places" {
+  pose = Pose.laying(point(1.0, 1.0), point(4.0, 5.0), point(10.0, 0.0), point(6.0, 3.0))
+  expect is_near(pose.place(point(4.0, 5.0)), point(6.0, 3.0))
+  expect is_near(pose.place(point(4.0, 1.0)), point(10.0, 3.0))
+}

@@ -1,6 +1,6 @@
 // Draws the assembled linkage full size, in its three poses and with the space that it sweeps.
 import markup
-import ./geometry { Point, point }
+import ./geometry { Point, point, toward }
 import ./linkage { Position }
 import ./motion { Motion }
 import ./parts { Part }
@@ -27,7 +27,7 @@ const label_font = Font { anchor: :middle, is_bold: true }
 
 // Draws a hole, with its label on the side away from `neighbor`.
 fn hole(center: Point, neighbor: Point, radius: F64, label: Str, color: Str) -> List<Html> {
-  away = (center - neighbor).normalize() else panic("a link's holes are apart")
+  away = toward(neighbor, center)
   [
     svg.circle(center, radius, Pen { color, fill: "white" }),
     svg.text(center + away * (radius + 3.2), label, Font { ..label_font, color }),

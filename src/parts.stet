@@ -52,11 +52,7 @@ pub fn parts_of(motion: Motion, request: Request) -> [Part; 4] {
 // Returns the pose that puts the part's holes on their pivots.
 pub fn Part.pose_at(self, position: Position) -> Pose {
   [from, to] = @holes
-  own = to.center - from.center
-  placed = position.at(to.pivot) - position.at(from.pivot)
-  turn = point(own.dot(placed), own.cross(placed))
-  x_axis = turn.normalize() else panic("a link's holes are apart")
-  Pose { origin: position.at(from.pivot) - from.center.rotate(x_axis), x_axis }
+  Pose.laying(from.center, to.center, position.at(from.pivot), position.at(to.pivot))
 }
 
 pub fn Part.shape_at(self, position: Position) -> Shape { @shape.placed(@pose_at(position)) }

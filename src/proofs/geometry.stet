@@ -1,0 +1,48 @@
+// Lemmas that follow rounding through `Pose.laying`.
+part of geometry
+
+proof fn turning_scales(own: Point, placed: Point, turn: Point, length: F64) {
+  require own.x.abs() <= 2.0, own.y.abs() <= 2.0, placed.x.abs() <= 2.0, placed.y.abs() <= 2.0
+  require turns_onto(turn, own, placed), 0.0 <= length <= 3e8
+  claim is_within((own * length).rotate(turn), placed * length, 1e-4)
+}
+
+proof fn turning_keeps_near(first: Point, second: Point, turn: Point) {
+  require first.x.abs() <= 1e9, first.y.abs() <= 1e9, second.x.abs() <= 1e9, second.y.abs() <= 1e9
+  require turn.x.abs() <= 3.0, turn.y.abs() <= 3.0, is_within(first, second, 2e-6)
+  claim is_within(first.rotate(turn), second.rotate(turn), 1e-4)
+}
+
+proof fn scaling_keeps_near(unit: Point, length: F64, gap: F64) {
+  require is_unit(unit), 0.0 <= length <= 3e8, 0.0 <= gap <= 3e8, (gap - length).abs() <= 0.0011
+  claim is_within(unit * length, unit * gap, 0.0012)
+}
+
+// `to` is `length` from `from` along `own`, and `to_place` is `gap` from `from_place` along
+// `placed`.
+proof fn both_land(
+  from: Point,
+  to: Point,
+  from_place: Point,
+  to_place: Point,
+  own: Point,
+  placed: Point,
+  turn: Point,
+  length: F64,
+  gap: F64,
+) {
+  require is_in_range(from), is_in_range(to), is_in_range(from_place), is_in_range(to_place)
+  require is_unit(own), is_unit(placed), turns_onto(turn, own, placed)
+  require 0.0 <= length <= 3e8, 0.0 <= gap <= 3e8, (gap - length).abs() <= 0.0011
+  require is_within(from + own * length, to, 1e-6)
+  require is_within(from_place + placed * gap, to_place, 1e-6)
+
+  spec pose = Pose { origin: from_place - from.rotate(turn), x_axis: turn }
+  claim is_within(pose.place(from), from_place, 0.002)
+  claim is_within(pose.place(to), to_place, 0.002)
+
+  turning_scales(own, placed, turn, length)
+  turning_keeps_near(to - from, own * length, turn)
+  scaling_keeps_near(placed, length, gap)
+  prove is_within((to - from).rotate(turn), to_place - from_place, 0.0016)
+}
