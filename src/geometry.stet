@@ -9,9 +9,11 @@ pub fn point(x: F64, y: F64) -> Point { Point { x, y } }
 
 pub fn distance(from: Point, to: Point) -> F64 { (to - from).length() }
 
-// Proofs about rounding need a limit on coordinates. A request's own limits are far inside this
-// one.
-pub fn is_in_range(spot: Point) -> Bool { spot.x.abs() <= 1e8 and spot.y.abs() <= 1e8 }
+// Proofs about rounding need a limit on coordinates.
+pub spec fn is_in_range(spot: Point) -> Bool { spot.x.abs() <= 1e8 and spot.y.abs() <= 1e8 }
+
+// No request can take a pivot past this limit, and a bar between two such pivots is still in range.
+pub fn is_near_origin(spot: Point) -> Bool { spot.x.abs() <= 3e7 and spot.y.abs() <= 3e7 }
 
 // Whether two points are within `error` of each other, both across and up.
 pub spec fn is_within(first: Point, second: Point, error: F64) -> Bool {

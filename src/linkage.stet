@@ -1,5 +1,5 @@
 // A four-bar linkage: what its pivots and links are called, and where they are at one moment.
-import ./geometry { Point, Pose, distance }
+import ./geometry { Point, Pose, distance, is_near_origin }
 
 // The pivots run around the loop. A and D are fixed on the thigh, and B and C ride on the shin.
 pub table Pivot | letter: Str | before: Pivot | after: Pivot {
@@ -37,6 +37,8 @@ pub fn Position.at(self, pivot: Pivot) -> Point {
     :d => @d
   }
 }
+
+pub fn Position.is_near_origin(self) -> Bool { Pivot.all.all(pivot => is_near_origin(@at(pivot))) }
 
 // Returns the distance between a link's holes.
 pub fn Position.length(self, link: Link) -> F64 { distance(@at(link.from), @at(link.to)) }
@@ -82,6 +84,12 @@ pub data Bar { fixed: Point, attachment: Point }
 
 // The first bar runs from A to B, and the other from D to C.
 pub data Linkage { first_bar: Bar, other_bar: Bar }
+
+fn Bar.is_near_origin(self) -> Bool { is_near_origin(@fixed) and is_near_origin(@attachment) }
+
+pub fn Linkage.is_near_origin(self) -> Bool {
+  @first_bar.is_near_origin() and @other_bar.is_near_origin()
+}
 
 // Returns where the pivots have to be for the shin plate to be in this pose.
 pub fn Linkage.position(self, shin: Pose) -> Position {

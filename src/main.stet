@@ -28,6 +28,8 @@ fn read_request(file: cli.File) -> Request {
 }
 
 fn save_drawings(folder: Path, motion: Motion, wanted: Request) {
+  proved require parts.can_be_cut(motion)
+
   pieces = parts.parts_of(motion, wanted)
   io.make_folders(folder)
   io.save("{folder}/templates.svg", templates.draw(pieces, wanted.hole_diameter))

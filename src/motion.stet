@@ -25,7 +25,7 @@ pub type Motion {
   pub readonly allowed_angle: F64,
   pub readonly steps: List<Position>,
   pub readonly second_pose_step: Size,
-}
+} where linkage.is_near_origin(), steps.all(step => step.is_near_origin())
   // It reaches the three poses in order.
   claim 0 < @second_pose_step < @steps.size - 1
   claim is_in_pose(@steps[0], @linkage, @poses[0])

@@ -70,6 +70,13 @@ pub spec fn keeps_holes_apart(linkage: Linkage, poses: Poses, least: F64) -> Boo
   every link: Link { linkage.hole_distance(link, poses[0]) >= least - 1e-6 }
 }
 
+proof fn holes_stay_apart(linkage: Linkage, poses: Poses, least: F64) {
+  require keeps_holes_apart(linkage, poses, least), 0.01 <= least <= 1e6
+  claim every link: Link { linkage.hole_distance(link, poses[0]) >= 0.0099 }
+
+  prove least - 1e-6 >= 0.0099
+}
+
 // Whether a link's holes are too close together to cut and pin, by more than a rounding error.
 fn is_cramped(linkage: Linkage, poses: Poses, min_hole_distance: F64) -> Bool {
   claim result == not keeps_holes_apart(linkage, poses, min_hole_distance)
@@ -203,6 +210,11 @@ pub fn best_linkage(request: Request, grid: Grid) -> Motion {
     keeps_holes_apart(result.linkage, result.poses, request.min_hole_distance)
   }
 
+  // Whatever is asked for, no two pivots of a link fall on one spot.
+  claim if succeeds {
+    every link: Link { result.hole_distance(link) >= 0.0099 }
+  }
+
   // A is never to the right of D.
   claim if succeeds {
     result.linkage.first_bar.fixed.x <= result.linkage.other_bar.fixed.x
@@ -212,5 +224,7 @@ pub fn best_linkage(request: Request, grid: Grid) -> Motion {
   spec bars = find_bars(request, grid)
   claim is_unbeaten(if succeeds { result } else { none }, bars, bars.size, request)
 
-  best_pair(find_bars(request, grid), request)
+  best = best_pair(find_bars(request, grid), request)
+  proof holes_stay_apart(best.linkage, best.poses, request.min_hole_distance)
+  best
 }

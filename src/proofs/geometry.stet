@@ -1,4 +1,4 @@
-// Lemmas that follow rounding through `Pose.laying`.
+// Lemmas that follow rounding as a part is laid on two places.
 part of geometry
 
 proof fn turning_scales(own: Point, placed: Point, turn: Point, length: F64) {
@@ -45,4 +45,27 @@ proof fn both_land(
   turning_keeps_near(to - from, own * length, turn)
   scaling_keeps_near(placed, length, gap)
   prove is_within((to - from).rotate(turn), to_place - from_place, 0.0016)
+}
+
+pub proof fn near_points_are_in_range(from: Point, to: Point) {
+  require is_near_origin(from), is_near_origin(to)
+  claim distance(from, to) <= 9e7
+}
+
+pub proof fn like_lengths_span(
+  from: Point,
+  to: Point,
+  from_place: Point,
+  to_place: Point,
+  length: F64,
+) {
+  require are_apart(from, to), is_near_origin(from_place), is_near_origin(to_place)
+  require 0.0099 <= length <= 1e8, (distance(from, to) - length).abs() <= 1e-6
+  require (distance(from_place, to_place) - length).abs() <= 0.001
+  claim spans(from, to, from_place, to_place)
+}
+
+pub proof fn meet_at(here: Point, there: Point, pin: Point) {
+  require is_in_range(pin), is_within(here, pin, 0.002), is_within(there, pin, 0.002)
+  claim is_within(here, there, 0.005)
 }
