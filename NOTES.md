@@ -28,6 +28,9 @@
   time, since the other end of each bar is worked out and needs some room.
 - A plate is the smallest convex shape that leaves its margin around its holes, its origin and its
   `covers`. It may reach outside the regions, which only limit pivots.
+- A pivot's letter goes below its hole, or between the holes if the link is too narrow for that. If
+  the link is also too short (under 13.2 mm, with 4 mm holes), the letter may be outside its outline.
+  So may the hole distance, on a link under about 10 mm wide.
 - The templates go on the smallest of A4 to A0 that holds them upright, or else on a larger page.
   They're never scaled or split. The other two drawings are as large as their contents.
 - The swept outline leaves out the thigh plate, and errs outward by about 1/600 of its longer side.

@@ -21,19 +21,26 @@ pub spec fn is_within(first: Point, second: Point, error: F64) -> Bool {
 }
 
 // Whether two points are far enough apart for the direction between them to be exact.
+pub spec fn has_direction(from: Point, to: Point) -> Bool {
+  is_in_range(from) and is_in_range(to) and distance(from, to) >= 0.005
+}
+
+// This leaves room for rounding, so that there's a direction from either point to the other.
 pub spec fn are_apart(from: Point, to: Point) -> Bool {
   is_in_range(from) and is_in_range(to) and distance(from, to) >= 0.008
 }
 
+pub spec fn is_short(vector: Point) -> Bool {
+  vector.x.abs() <= 1.0000001 and vector.y.abs() <= 1.0000001
+}
+
 pub spec fn is_unit(vector: Point) -> Bool {
-  vector.x.abs() <= 1.001
-    and vector.y.abs() <= 1.001
-    and (vector.length_squared() - 1.0).abs() <= 1e-14
+  is_short(vector) and (vector.length_squared() - 1.0).abs() <= 1e-14
 }
 
 // Returns the unit vector that points from one point to another.
 pub fn toward(from: Point, to: Point) -> Point {
-  claim if are_apart(from, to) {
+  claim if has_direction(from, to) {
     is_unit(result)
       and distance(from, to) <= 3e8
       and is_within(from + result * distance(from, to), to, 1e-6)

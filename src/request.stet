@@ -6,7 +6,7 @@ import ./motion { Poses }
 // Within a kilometer, floats are exact to far less than the hundredths that the drawings show.
 type Coordinate = F64 where -1e6 <= it <= 1e6, "must be from -1000000 to 1000000"
 type Radius = F64 where 0.0 <= it <= 1e6, "must be from 0 to 1000000"
-type Length = F64 where 0.01 <= it <= 1e6, "must be from 0.01 to 1000000"
+pub type Length = F64 where 0.01 <= it <= 1e6, "must be from 0.01 to 1000000"
 type Degrees = F64 where it.is_finite(), "must be a finite number"
 
 // Right next to flat, rounding would decide whether a joint jams.

@@ -1,8 +1,10 @@
 // Draws the four links full size on one sheet, to be cut out.
 import markup
-import ./geometry { Point, distance, point }
+import ./geometry { Point, distance, has_direction, is_short, is_within, point, toward }
+import ./linkage { Pivot }
 import ./parts { Part }
 import ./report { coordinates, millimeters }
+import ./request { Length }
 import ./shape { Bounds }
 import ./sheet { Heading }
 import ./svg { Font, Pen, ink, pencil }
@@ -11,6 +13,11 @@ const gap = 8.0
 const caption_font = Font { size: 3.0 }
 const letter_font = Font { size: 3.8, anchor: :middle, is_bold: true }
 const caption_line_height = 4.5
+
+// A letter reaches this far from its middle.
+const letter_reach = 2.0
+
+type HoleRadius = F64 where 0.0 <= it <= 5e5
 
 fn hole_distance(part: Part) -> Text {
   "{millimeters(distance(part.holes[0].center, part.holes[1].center))} mm"
@@ -45,11 +52,52 @@ fn axes() -> Html {
   ])
 }
 
-// The letters and the distance go on the part itself, so that they stay with it once it's cut out.
-fn markings(part: Part, hole_radius: F64) -> List<Html> {
+// Returns the direction along this line in which text isn't upside down.
+fn reading_direction(along: Point) -> Point {
+  if along.x < 0.0 or (along.x == 0.0 and along.y < 0.0) { -along } else { along }
+}
+
+// Returns the direction that's down, for text along this line.
+fn below(along: Point) -> Point {
+  claim if is_short(along) { is_short(result) and result.dot(along).abs() <= 1e-14 }
+
+  -reading_direction(along).perpendicular()
+}
+
+// Whether a spot is at most 3 mm past a hole's edge, across or up, and in that hole's half of the
+// link.
+spec fn is_beside(spot: Point, hole: Point, other_hole: Point, hole_radius: F64) -> Bool {
+  is_within(spot, hole, hole_radius + 3.0)
+    and (spot - hole).dot(toward(hole, other_hole)) < distance(hole, other_hole) / 2.0
+}
+
+// Returns where a hole's letter goes. That's below the hole, unless it would be cut off there and
+// there's room between the holes.
+fn letter_spot(hole: Point, other_hole: Point, hole_radius: HoleRadius, margin: F64) -> Point {
+  proved require has_direction(hole, other_hole)
+  claim is_beside(result, hole, other_hole, hole_radius)
+
+  inward = toward(hole, other_hole)
+  length = distance(hole, other_hole)
+  offset = hole_radius + 2.6
+  goes_between = offset + letter_reach > margin and offset + letter_reach <= length / 2.0
+  if goes_between {
+    proof geometry.step_is_short(hole, inward, offset, hole_radius + 3.0)
+    proof geometry.step_ahead_stops_before_half(hole, inward, offset, length)
+    return hole + inward * offset
+  }
+
+  down = below(inward)
+  proof geometry.step_is_short(hole, down, offset, hole_radius + 3.0)
+  proof geometry.step_aside_stops_before_half(hole, inward, down, offset, length)
+  hole + down * offset
+}
+
+// The letters and the distance go on the part if they fit, so that they stay with it once it's cut.
+fn markings(part: Part, hole_radius: HoleRadius) -> List<Html> {
   (from, to) = (part.holes[0].center, part.holes[1].center)
-  along = (to - from) / distance(from, to)
-  reading = if along.x < 0.0 { -along } else { along }
+  proof geometry.has_both_directions(from, to)
+  reading = reading_direction(toward(from, to))
   font = Font { size: 2.8, anchor: :middle, degrees: reading.y.atan2(reading.x).to_degrees() }
   var marks: List<Html> = [
     svg.line([from, to], Pen { ..pencil, is_dashed: true }),
@@ -58,10 +106,10 @@ fn markings(part: Part, hole_radius: F64) -> List<Html> {
       size: 2.8,
     }),
   ]
-  for hole in part.holes {
+  for index, hole in part.holes {
     marks.push(svg.circle(hole.center, hole_radius, ink))
     marks.push(svg.cross(hole.center, hole_radius, pencil))
-    beside = hole.center - reading.perpendicular() * (hole_radius + 2.6)
+    beside = letter_spot(hole.center, part.holes[1 - index].center, hole_radius, part.shape.margin)
     marks.push(svg.text(beside, hole.pivot.letter, letter_font))
   }
 
@@ -70,7 +118,24 @@ fn markings(part: Part, hole_radius: F64) -> List<Html> {
 }
 
 // Draws a part under its caption, in the footprint whose top left corner is given.
-fn draw_part(part: Part, hole_radius: F64, top_left: Point) -> Html {
+fn draw_part(part: Part, hole_radius: HoleRadius, top_left: Point) -> Html {
+  // A pivot's letter is only ever written beside that pivot's hole.
+  claim before svg.text(spot, words, _) {
+    every pivot: Pivot {
+      if words == pivot.letter {
+        any i in 0..2 {
+          part.holes[i].pivot == pivot
+            and is_beside(spot, part.holes[i].center, part.holes[1 - i].center, hole_radius)
+        }
+      }
+    }
+  }
+
+  // Both holes are drawn where the part has them, and both get their letters.
+  claim every hole in part.holes {
+    svg.circle(hole.center, hole_radius, _) called and svg.text(_, hole.pivot.letter, _) called
+  }
+
   bounds = part.shape.bounds()
   corner = point(bounds.low.x, bounds.low.y + footprint(part).y)
   var drawn: List<Html> = [svg.outline(part.shape, Pen { ..ink, width: 0.35 })]
@@ -141,7 +206,7 @@ fn heading(paper: Str, hole_diameter: F64) -> Heading {
   }
 }
 
-pub fn draw(parts: [Part], hole_diameter: F64) -> Text {
+pub fn draw(parts: [Part], hole_diameter: Length) -> Text {
   heading_size = heading(Paper.a4.title, hole_diameter).size()
   page = choose_page(parts.map(footprint), heading_size)
   top = heading(page.title, hole_diameter)

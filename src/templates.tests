@@ -1,3 +1,4 @@
+import ./request { Request }
 import ./samples { knee }
 import ./search
 
@@ -39,4 +40,46 @@ test "parts never overlap or leave the page" (sides: [(Side, Side); 4]) {
       expect corner.x > earlier.x + sizes[j].x or corner.y < earlier.y - sizes[j].y
     }
   }
+}
+
+// Reads the place of the one piece of text with these words back from a drawing.
+fn written_at(drawing: Str, words: Str) -> Point {
+  [line] = drawing.lines().filter(line => line.ends_with(">{words}</text>")) else {
+    panic("it isn't written just once")
+  }
+
+  (_, some(rest)) = line.cut('(') else panic("it has no place")
+  (x, some(y)) = rest.cut(')').0.cut(',') else panic("it has no y")
+  point(x.to_float() else panic("x isn't a number"), -(y.to_float() else panic("y isn't a number")))
+}
+
+test "a letter is beside its own hole, and stays on the link when that's cut out" {
+  request = Request { ..knee(), link_width: each(4.5, 8.0, 13.0, 13.3, 16.0, 40.0) }
+  for part in parts.parts_of(search.best_linkage(request, each(8, 9)), request) {
+    drawing = draw_part(part, 2.0, point(0.0, 0.0)).text()
+    for hole in part.holes {
+      spot = written_at(drawing, hole.pivot.letter)
+
+      // A letter reaches about 2 mm from its middle, and mustn't touch the hole or the edge.
+      expect 2.0 + 2.0 < distance(spot, hole.center) < 2.0 + 3.0
+      expect part.shape.polygon_distance(spot) + 2.0 < part.shape.margin
+    }
+  }
+}
+
+test "both letters go below their link, whichever way it runs" {
+  (along, down) = each(
+    (point(30.0, 0.0), point(0.0, -4.6)),
+    (point(-30.0, 0.0), point(0.0, -4.6)),
+    (point(0.0, 30.0), point(4.6, 0.0)),
+    (point(0.0, -30.0), point(4.6, 0.0)),
+  )
+  hole = point(7.0, 5.0)
+  expect distance(letter_spot(hole, hole + along, 2.0, 8.0), hole + down) < 1e-9
+}
+
+test "on a narrow link the letters go between the holes, if they wouldn't touch there" {
+  hole = point(0.0, 0.0)
+  expect letter_spot(hole, point(13.3, 0.0), 2.0, 3.0) == point(4.6, 0.0)
+  expect letter_spot(hole, point(13.1, 0.0), 2.0, 3.0) == point(0.0, -4.6)
 }

@@ -1,4 +1,4 @@
-// Lemmas that follow rounding as a part is laid on two places.
+// Lemmas that follow rounding as a part is laid on two places, or a letter beside a hole.
 part of geometry
 
 proof fn turning_scales(own: Point, placed: Point, turn: Point, length: F64) {
@@ -68,4 +68,41 @@ pub proof fn like_lengths_span(
 pub proof fn meet_at(here: Point, there: Point, pin: Point) {
   require is_in_range(pin), is_within(here, pin, 0.002), is_within(there, pin, 0.002)
   claim is_within(here, there, 0.005)
+}
+
+pub proof fn has_both_directions(from: Point, to: Point) {
+  require are_apart(from, to)
+  claim has_direction(from, to) and has_direction(to, from)
+
+  prove not is_within(to, from, 0.0055)
+  prove not is_within(from, to, 0.0054)
+}
+
+pub proof fn step_is_short(from: Point, way: Point, length: F64, limit: F64) {
+  require is_in_range(from), is_short(way), 1.0 <= length <= 1e6, length + 0.2 <= limit
+  claim is_within(from + way * length, from, limit)
+}
+
+pub proof fn step_ahead_stops_before_half(from: Point, ahead: Point, length: F64, whole: F64) {
+  require is_in_range(from), is_unit(ahead), 1.0 <= length <= 1e6
+  require whole <= 3e8, length + 2.0 <= whole / 2.0
+  claim (from + ahead * length - from).dot(ahead) < whole / 2.0
+
+  prove (from + ahead * length - from).dot(ahead) <= length + 0.1
+}
+
+pub proof fn step_aside_stops_before_half(
+  from: Point,
+  ahead: Point,
+  way: Point,
+  length: F64,
+  whole: F64,
+) {
+  require is_in_range(from), is_short(ahead), is_short(way), way.dot(ahead).abs() <= 1e-14
+  require 1.0 <= length <= 1e6, 0.005 <= whole <= 3e8
+  claim (from + way * length - from).dot(ahead) < whole / 2.0
+
+  prove (way * length).dot(ahead) <= 1e-6
+  prove is_within(from + way * length - from, way * length, 1e-6)
+  prove (from + way * length - from).dot(ahead) <= 0.001
 }
