@@ -5,6 +5,7 @@ It measures the templates, pins them together, and swings bar DC (the program tu
 small steps, always closing the loop at the nearer place. Points are complex numbers, with y up.
 """
 import cmath
+import itertools
 import json
 import math
 import os
@@ -24,34 +25,89 @@ def points_in(text):
     return [complex(float(x), -float(y)) for x, y in re.findall(PAIR, without_radii)]
 
 
-def open_drawing(name):
-    """Returns a drawing's groups, having checked that one unit is one millimeter."""
+def center_of(circle):
+    return complex(float(circle.get("cx")), -float(circle.get("cy")))
+
+
+def words_in(group):
+    return {text.text: points_in(text.get("transform"))[0] for text in group.iter(SVG + "text")}
+
+
+def inked(element):
+    """Returns the points of every path in an element, where its groups have shifted them to."""
+    if element.tag == SVG + "path":
+        return points_in(element.get("d"))
+    shift = points_in(element.get("transform"))[0] if element.tag == SVG + "g" else 0
+    return [shift + spot for child in element for spot in inked(child)]
+
+
+def box_around(points):
+    xs, ys = [spot.real for spot in points], [spot.imag for spot in points]
+    return min(xs), max(xs), min(ys), max(ys)
+
+
+def open_drawing(name, kind):
+    """Returns a drawing's groups of one kind, having checked that it's whole and full size."""
     root = xml.parse(f"drawings/{name}.svg").getroot()
-    _, _, width, height = root.get("viewBox").split()
+    left, top, width, height = root.get("viewBox").split()
     assert (root.get("width"), root.get("height")) == (width + "mm", height + "mm")
     groups = list(root.iter(SVG + "g"))
     assert all(re.fullmatch(rf"translate\({PAIR}\)", group.get("transform")) for group in groups)
-    return groups
+
+    x0, x1, y0, y1 = box_around(inked(root))
+    assert 0 < x0 - float(left) and x1 - float(left) < float(width), f"{name} runs off the page"
+    assert 0 < -y1 - float(top) and -y0 - float(top) < float(height), f"{name} runs off the page"
+
+    [ruler] = [group for group in groups if group.get("class") == "ruler"]
+    (start, end), *ticks = [points_in(path.get("d")) for path in ruler.iter(SVG + "path")]
+    assert end - start == 100 and [foot - start for foot, _ in ticks] == list(range(0, 101, 10))
+    return [group for group in groups if group.get("class") == kind]
 
 
-def cut_out():
+def cut_out(request, summary):
     """Returns each link's holes by letter and the points on its outline, under its letters."""
+    groups = open_drawing("templates", "link")
+    for one, other in itertools.combinations([box_around(inked(group)) for group in groups], 2):
+        assert one[1] < other[0] or other[1] < one[0] or one[3] < other[2] or other[3] < one[2]
+
     links = {}
-    for group in open_drawing("templates"):
-        if group.get("class") != "link":
-            continue
-        centers = [complex(float(c.get("cx")), -float(c.get("cy"))) for c in group.iter(SVG + "circle")]
-        words = {text.text: points_in(text.get("transform"))[0] for text in group.iter(SVG + "text")}
+    for group in groups:
+        circles, words = list(group.iter(SVG + "circle")), words_in(group)
+        assert [2 * float(circle.get("r")) for circle in circles] == [request.get("hole_diameter", 4)] * 2
         holes = {
-            letter: min(centers, key=lambda center: abs(center - words[letter]))
+            letter: min(map(center_of, circles), key=lambda center: abs(center - words[letter]))
             for letter in "ABCD" if letter in words
         }
         first, second = holes.values()
         [label] = [word for word in words if re.fullmatch(r"[\d.]+ mm", word)]
         assert abs(abs(first - second) - float(label[:-3])) < 0.007, label
+        assert abs(first - second) > request.get("min_hole_distance", 20) - 0.002, label
+
+        # The captions and the printed summary have to agree with what's drawn.
+        [title] = [word.removesuffix(": " + label) for word in words if word.endswith(": " + label)]
+        assert sorted(title[-2:]) == list(holes) and re.search(rf"{title} +{label}", summary), title
+        if "plate" in title:
+            for letter, hole in holes.items():
+                [place] = [word[5:] for word in words if word.startswith(f"{letter} at ")]
+                assert abs(complex(*map(float, place[1:-1].split(","))) - hole) < 0.008, place
+                assert f"{letter}  on the {title.split()[0].lower()} at {place}" in summary, place
+
         links["".join(holes)] = holes, points_in(group.find(SVG + "path").get("d"))
-    assert sorted(links) == ["AB", "AD", "BC", "CD"], sorted(links)
+    assert len(groups) == 4 and sorted(links) == ["AB", "AD", "BC", "CD"], sorted(links)
     return links
+
+
+def check_labels(name, pivots):
+    """Checks that each of these labels follows the hole that it names, and is close to it."""
+    [picture] = open_drawing(name, "picture")
+    drawn = list(picture.iter())
+    labeled = {
+        text.text: (center_of(circle), float(circle.get("r")), points_in(text.get("transform"))[0])
+        for circle, text in zip(drawn, drawn[1:]) if circle.tag == SVG + "circle"
+    }
+    assert sorted(labeled) == sorted(pivots), sorted(labeled)
+    for label, (center, radius, spot) in labeled.items():
+        assert abs(center - pivots[label]) < 0.005 and abs(spot - center) < radius + 4, label
 
 
 def allows(plate, spot):
@@ -72,20 +128,24 @@ def is_inside(loops, spot):
     return crossings % 2 == 1
 
 
-def check_drawings(request):
-    links = cut_out()
+def check_drawings(request, summary):
+    links = cut_out(request, summary)
     length = {name: abs(holes[name[0]] - holes[name[1]]) for name, (holes, _) in links.items()}
     thigh, shin = links["AD"][0], links["BC"][0]
     assert all(allows(request["thigh"], hole) for hole in thigh.values())
     assert all(allows(request["shin"], hole) for hole in shin.values())
-    [sweep] = [group for group in open_drawing("sweep") if group.get("class") == "sweep"]
+    [sweep] = open_drawing("sweep", "sweep")
     loops = [points_in(loop) for loop in sweep[0].get("d").split("Z")[:-1]]
-    open_drawing("poses")
 
     def wanted(pose, letter):
         return complex(pose["x"], pose["y"]) + shin[letter] * cmath.rect(1, math.radians(pose["angle"]))
 
     a, d = thigh["A"], thigh["D"]
+    assert a.real <= d.real
+    moving = {f"{letter}{i + 1}": wanted(pose, letter) for i, pose in enumerate(request["poses"]) for letter in "BC"}
+    check_labels("poses", {**thigh, **moving})
+    check_labels("sweep", thigh)
+
     b, c = (wanted(request["poses"][0], letter) for letter in "BC")
     turns = []
     for pose in request["poses"][1:]:
@@ -120,7 +180,7 @@ def is_designed(request, grid):
     if run.returncode == 1 and run.stderr.startswith("fourbar: no linkage"):
         return False
     assert run.returncode == 0
-    check_drawings(request)
+    check_drawings(request, run.stdout)
     return True
 
 
@@ -143,6 +203,7 @@ def random_request(rng, scale):
 knee = json.loads((Path(__file__).parent / "../examples/knee.json").read_text())
 assert is_designed(knee, 40)
 assert is_designed({**knee, "poses": knee["poses"][::-1], "link_width": 5}, 80)
+assert is_designed({**knee, "link_width": 30, "hole_diameter": 6.5, "min_hole_distance": 36}, 20)
 
 # At the larger scale, the coordinates come near their limit.
 rng = random.Random(1)
