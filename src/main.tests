@@ -118,6 +118,16 @@ test "nothing is saved if there's no linkage" with scenarios {
   })
 }
 
+test "a run that finds no linkage leaves the earlier drawings" with scenarios {
+  with_request(knee_json, () => {
+    expect run_command("in.json --grid 8 --out a").exit_code == 0
+    earlier = drawings[..].map(name => scenarios.read_file("a/{name}") else panic("it was saved"))
+    scenarios.write_file("in.json", knee_allowing("60"))
+    expect run_command("in.json --grid 8 --out a").exit_code == 1
+    for i, name in drawings { expect scenarios.read_file("a/{name}") == earlier[i] }
+  })
+}
+
 test "a folder that can't be made exits with 3" with scenarios {
   with_request(knee_json, () => {
     expect run_command("in.json --grid 8 --out in.json")

@@ -88,6 +88,23 @@ test "poses that are a whole number of degrees apart are accepted, however it ro
   expect motion.steps.size == 73
 }
 
+test "the checks accept a tiny or a huge linkage, even a kilometer from the origin" {
+  scale = each(0.0004, 1.0, 20_000.0)
+  sizes = Dimensions {
+    thigh: 60.0 * scale,
+    first_bar: 25.0 * scale,
+    shin: 50.0 * scale,
+    other_bar: 45.0 * scale,
+  }
+
+  var linkage = sizes.linkage(), poses = sizes.poses([70.0, 100.0, 140.0]) else panic("can't close")
+  shift = point(each(0.0, -1e6), each(0.0, 1e6))
+  linkage.first_bar.fixed += shift
+  linkage.other_bar.fixed += shift
+  for edit pose in poses { pose.origin += shift }
+  expect step_through(linkage, poses, 10.0).steps.size == 73
+}
+
 type Length = Int where 10 <= it <= 60
 type Degrees = Int where 1 <= it <= 179
 

@@ -22,3 +22,11 @@ test "the sweep's heading gives its size, and takes a gap out of its area" {
     "It errs outward, by about 0.25 mm.",
   ]
 }
+
+test "both overlays show the thigh plate" {
+  motion = search.best_linkage(knee(), 8)
+  pieces = parts.parts_of(motion, knee())
+  thigh = draw_thigh(pieces[0]).text()
+  expect thigh.contains("A8,8") and draw_poses(motion, pieces, knee()).contains(thigh)
+  expect draw_sweep(motion, pieces, knee()).contains(thigh)
+}

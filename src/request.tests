@@ -64,3 +64,14 @@ test "a region may be a line or a single point" {
   expect tried(:box(Box { x: [0.1, 0.1], y: [0.0, 2.0] }), 2) == "0.1,0 0.1,1 0.1,2"
   expect tried(:circle(Circle { center: [0.1, 0.7], radius: 0.0 }), 41) == "0.1,0.7"
 }
+
+test "holes are kept 20 mm apart unless the request says otherwise" {
+  expect parse(knee_json.replace(`"min_hole_distance": 30,`, "")).min_hole_distance == 20.0
+}
+
+test "a size under 0.01 mm or over a kilometer is refused" {
+  field = each("min_hole_distance", "link_width", "hole_diameter")
+  expect complaint(`"min_hole_distance": 30`, "\"{field}\": {each("0.009", "1000001")}")
+    == "\"{field}\": must be from 0.01 to 1000000"
+  expect complaint(`"min_hole_distance": 30`, `"hole_diameter": 0.01`) == "accepted"
+}

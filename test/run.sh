@@ -27,5 +27,9 @@ sed 's/"min_joint_angle": 20/"min_joint_angle": 60/' "$knee" > strict.json
 expect_exit 1 "$PROGRAM" strict.json
 expect_text err 'The best of those stays 35.0° from flat'
 
+if [ -w /dev/full ]; then
+  expect_exit 3 sh -c '"$0" "$1" --grid 8 > /dev/full' "$PROGRAM" "$knee"
+fi
+
 expect_exit 2 "$PROGRAM" missing
 expect_text err 'no such file or folder'
