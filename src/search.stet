@@ -59,7 +59,6 @@ fn find_bars(request: Request, grid: Grid) -> List<Bar> {
   }
 
   bars.retain(bar => is_allowed(bar, request))
-  prove every bar in bars { not bar.fixed.x.is_nan() }
   bars.sort_by(bar => bar.fixed.x)
   bars
 }
@@ -73,8 +72,6 @@ pub spec fn keeps_holes_apart(linkage: Linkage, poses: Poses, least: F64) -> Boo
 proof fn holes_stay_apart(linkage: Linkage, poses: Poses, least: F64) {
   require keeps_holes_apart(linkage, poses, least), 0.01 <= least <= 1e6
   claim every link: Link { linkage.hole_distance(link, poses[0]) >= 0.0099 }
-
-  prove least - 1e-6 >= 0.0099
 }
 
 // Whether a link's holes are too close together to cut and pin, by more than a rounding error.
@@ -144,6 +141,7 @@ fn best_pair(bars: [Bar], request: Request) -> Motion {
   poses = request.shin_poses()
   var tally = Tally { bars: bars.size }, best: Motion? = none, best_score = 0.0
   for i, first_bar in bars {
+    // The bars come from left to right, so keeping the earlier of two equals settles a tie.
     invariant leads(best, best_score, bars, i, request), is_unbeaten(best, bars, i, request)
 
     for j in i + 1..bars.size {

@@ -87,8 +87,6 @@ pub proof fn step_ahead_stops_before_half(from: Point, ahead: Point, length: F64
   require is_in_range(from), is_unit(ahead), 1.0 <= length <= 1e6
   require whole <= 3e8, length + 2.0 <= whole / 2.0
   claim (from + ahead * length - from).dot(ahead) < whole / 2.0
-
-  prove (from + ahead * length - from).dot(ahead) <= length + 0.1
 }
 
 pub proof fn step_aside_stops_before_half(
@@ -101,8 +99,4 @@ pub proof fn step_aside_stops_before_half(
   require is_in_range(from), is_short(ahead), is_short(way), way.dot(ahead).abs() <= 1e-14
   require 1.0 <= length <= 1e6, 0.005 <= whole <= 3e8
   claim (from + way * length - from).dot(ahead) < whole / 2.0
-
-  prove (way * length).dot(ahead) <= 1e-6
-  prove is_within(from + way * length - from, way * length, 1e-6)
-  prove (from + way * length - from).dot(ahead) <= 0.001
 }
