@@ -11,15 +11,18 @@
   flat.
 
 ## Rules that must always hold
-1. The chosen linkage reaches all three poses, in order, without being taken apart.
+1. The chosen linkage reaches all three poses, in order, without being taken apart. Its links
+   keep their lengths, and A and D stay put.
 2. No joint of it folds flatter than the allowed angle at any checked step.
-3. Each pivot letter appears on exactly two links.
+3. Each pivot letter appears on exactly two links, beside a hole, and those two holes meet when the
+   links are pinned together.
 4. Every pivot sits in a region that I allowed.
 5. The templates are full size: the holes are as far apart on paper as their labels say.
 6. No moving part ever leaves the outline of the swept space.
+7. No link's holes are closer than `min_hole_distance`.
 
 ## Other rules
-- The steps turn bar AB by at most 1° each, and the three poses are among them.
+- The steps turn bar AB one way, by at most 1° each, and the three poses are among them.
 - A pose's angle counts modulo 360°. Between the poses, the shin plate goes wherever the linkage
   takes it, which may be past the first or the last pose's angle.
 - A is never to the right of D. Of equally good linkages, the one whose A is farthest left wins.
@@ -34,7 +37,8 @@
 - The templates go on the smallest of A4 to A0 that holds them upright, or else on a larger page.
   They're never scaled or split. The other two drawings are as large as their contents.
 - The swept outline leaves out the thigh plate, and errs outward by about 1/600 of its longer side.
-- Lengths are printed to 0.01 mm. Angles from flat are rounded down to 0.1°.
+- Lengths are printed to 0.01 mm. Angles from flat are rounded down to 0.1°, so an exact 45° may
+  be printed as 44.9°.
 - A request is refused if it has an unknown field, two equal poses, a coordinate or a size beyond a
   kilometer, a width, diameter or distance under 0.01 mm, a `min_joint_angle` under 0.1° or from 90°
   up, or a hole as large as `link_width` or `min_hole_distance`.
