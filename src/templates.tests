@@ -83,3 +83,25 @@ test "on a narrow link the letters go between the holes, if they wouldn't touch 
   expect letter_spot(hole, point(13.3, 0.0), 2.0, 3.0) == point(4.6, 0.0)
   expect letter_spot(hole, point(13.1, 0.0), 2.0, 3.0) == point(0.0, -4.6)
 }
+
+test "the example keeps its letters with 12 mm holes, or on narrow and short links" {
+  request = each(
+    Request { ..knee(), hole_diameter: 12.0, min_hole_distance: 20.0 },
+    Request { ..knee(), link_width: 8.0, min_hole_distance: 10.0 },
+  )
+  for part in parts.parts_of(search.best_linkage(request, 40), request) {
+    drawing = draw_part(part, request.hole_diameter / 2.0, point(0.0, 0.0)).text()
+    for hole in part.holes {
+      expect part.shape.polygon_distance(written_at(drawing, hole.pivot.letter)) < part.shape.margin
+    }
+  }
+}
+
+test "the example's bars keep their hole distances when they're narrow" {
+  request = Request { ..knee(), link_width: each(5.0, 8.0) }
+  bar = parts.parts_of(search.best_linkage(request, 8), request)[2]
+  drawing = draw_part(bar, 2.0, point(0.0, 0.0)).text()
+
+  // The digits reach 1 mm above their middle.
+  expect written_at(drawing, "54.95 mm").y + 1.0 < bar.shape.margin
+}
