@@ -1,4 +1,8 @@
-import ./request { Request }
+import arrays
+import ./geometry { Pose, direction }
+import ./linkage { Bar, Linkage }
+import ./motion
+import ./request { Plate, Request }
 import ./samples { knee }
 import ./search
 
@@ -42,13 +46,24 @@ test "parts never overlap or leave the page" (sides: [(Side, Side); 4]) {
   }
 }
 
-// Reads the place of the one piece of text with these words back from a drawing.
-fn written_at(drawing: Str, words: Str) -> Point {
+// Returns the one piece of text with these words in a drawing.
+fn text_element(drawing: Str, words: Str) -> Text {
   [line] = drawing.lines().filter(line => line.ends_with(">{words}</text>")) else {
     panic("it isn't written just once")
   }
 
-  (_, some(rest)) = line.cut('(') else panic("it has no place")
+  line
+}
+
+fn written_size(drawing: Str, words: Str) -> F64 {
+  element = text_element(drawing, words)
+  (_, some(rest)) = element.cut_text(`font-size="`) else panic("it has no size")
+  rest.cut('"').0.to_float() else panic("its size isn't a number")
+}
+
+fn written_at(drawing: Str, words: Str) -> Point {
+  element = text_element(drawing, words)
+  (_, some(rest)) = element.cut('(') else panic("it has no place")
   (x, some(y)) = rest.cut(')').0.cut(',') else panic("it has no y")
   point(x.to_float() else panic("x isn't a number"), -(y.to_float() else panic("y isn't a number")))
 }
@@ -104,4 +119,81 @@ test "the example's bars keep their hole distances when they're narrow" {
 
   // The digits reach 1 mm above their middle.
   expect written_at(drawing, "54.95 mm").y + 1.0 < bar.shape.margin
+}
+
+type Tenths = Int where 1 <= it <= 400
+type Tilt = Int where 0 <= it < 360
+
+// A link of any proportions. `rim` is the cardboard around a hole, and `web` is that between the
+// two.
+data Sizes { hole: Tenths, rim: Tenths, web: Tenths, tilt: Tilt }
+
+fn Sizes.radius(self) -> F64 { F64(@hole) / 20.0 }
+fn Sizes.width(self) -> F64 { F64(@hole) / 10.0 + F64(@rim) / 25.0 }
+fn Sizes.length(self) -> F64 { F64(@hole + @web) / 10.0 }
+
+// Returns the parts of a rhombus. Its plates are as narrow as its bars, but lie at a tilt.
+fn Sizes.parts(self) -> [Part; 4] {
+  toward_tilt = F64(@tilt).to_radians()
+  (start, end) = (point(0.0, 0.0), direction(toward_tilt) * @length())
+  linkage = Linkage {
+    first_bar: Bar { fixed: start, attachment: start },
+    other_bar: Bar { fixed: end, attachment: end },
+  }
+
+  poses = arrays.map([1.0, 1.1, 1.2], turn => {
+    Pose { origin: direction(toward_tilt + turn) * @length(), x_axis: point(1.0, 0.0) }
+  })
+
+  bare = Plate { ..knee().shin, covers: [] }
+  request = Request { ..knee(), thigh: bare, shin: bare, link_width: @width(), hole_diameter: 0.1 }
+  parts.parts_of(motion.step_through(linkage, poses, 1.0), request)
+}
+
+// A bold capital is about 0.72 of its font's size each way, so its corners are this far out.
+fn letter_radius(drawing: Str, letter: Str) -> F64 { 0.51 * written_size(drawing, letter) }
+
+test "whatever a link's sizes, cutting and punching it leaves both its letters whole" (
+  sizes: Sizes,
+) {
+  (rim, web) = (sizes.width() / 2.0 - sizes.radius(), sizes.length() - 2.0 * sizes.radius())
+  has_room = rim >= 1.2 or (web >= 2.4 and sizes.width() >= 1.1)
+  for part in sizes.parts() {
+    drawing = draw_part(part, sizes.radius(), point(0.0, 0.0)).text()
+    for i, hole in part.holes {
+      (letter, other) = (hole.pivot.letter, part.holes[1 - i])
+      (spot, reach) = (written_at(drawing, letter), letter_radius(drawing, letter))
+      expect written_size(drawing, letter) >= if rim >= 4.7 { 3.8 } else { 0.95 }
+      expect sizes.radius() + reach < distance(spot, hole.center) < distance(spot, other.center)
+      if has_room {
+        expect part.shape.polygon_distance(spot) + reach < part.shape.margin
+      }
+
+      // Two letters that are squeezed between the holes mustn't run into each other.
+      if part.shape.polygon_distance(spot) < 0.01 {
+        expect distance(spot, written_at(drawing, other.pivot.letter)) > 2.0 * reach
+      }
+    }
+  }
+}
+
+test "a hole distance never covers a letter, and stays on a link that has room" (sizes: Sizes) {
+  has_room = sizes.width() >= 3.0 and sizes.length() - 2.0 * sizes.radius() >= 24.0
+  for part in sizes.parts() {
+    drawing = draw_part(part, sizes.radius(), point(0.0, 0.0)).text()
+    label = hole_distance(part)
+    (spot, size) = (written_at(drawing, label), written_size(drawing, label))
+    (half_width, half_height) = (0.3 * size * F64(label.size), 0.36 * size)
+    if has_room {
+      expect part.shape.polygon_distance(spot) + half_height < part.shape.margin
+    }
+
+    along = toward(part.holes[0].center, part.holes[1].center)
+    for hole in part.holes {
+      apart = written_at(drawing, hole.pivot.letter) - spot
+      reach = letter_radius(drawing, hole.pivot.letter)
+      expect apart.dot(along).abs() > half_width + reach
+        or apart.cross(along).abs() > half_height + reach
+    }
+  }
 }
