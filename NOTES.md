@@ -31,9 +31,12 @@
   time, since the other end of each bar is worked out and needs some room.
 - A plate is the smallest convex shape that leaves its margin around its holes, its origin and its
   `covers`. It may reach outside the regions, which only limit pivots.
-- A pivot's letter goes below its hole, or between the holes if the link is too narrow for that. If
-  the link is also too short (under 13.2 mm, with 4 mm holes), the letter may be outside its outline.
-  So may the hole distance, on a link under about 10 mm wide.
+- A pivot's letter goes below its hole, or between the holes if it can be larger there. It shrinks
+  to stay on the link, down to a quarter of its size. If there's no 1.2 mm of cardboard for even
+  that, it's written full size over the edge.
+- A link's caption always gives its hole distance. It's also written on the link, where the outline
+  may cut it if the link is under 3 mm wide, or under 10 mm wide with less than 25 mm of cardboard
+  between its holes. On so short a link, a hole over 5 mm may cut it too.
 - The templates go on the smallest of A4 to A0 that holds them upright, or else on a larger page.
   They're never scaled or split. The other two drawings are as large as their contents.
 - The swept outline leaves out the thigh plate, and errs outward by about 1/600 of its longer side.

@@ -12,10 +12,17 @@ import ./svg { Font, Pen, ink, pencil }
 const gap = 8.0
 const caption_font = Font { size: 3.0 }
 const letter_font = Font { size: 3.8, anchor: :middle, is_bold: true }
+const distance_font = Font { size: 2.8, anchor: :middle }
 const caption_line_height = 4.5
 
-// A letter reaches this far from its middle.
+// A full-size letter's middle is `letter_offset` past its hole's edge, and it reaches
+// `letter_reach` from there.
+const letter_offset = 2.6
 const letter_reach = 2.0
+const letter_room = letter_offset + letter_reach
+
+// A letter can't be read if it's shrunk any more than this.
+const least_letter_scale = 0.25
 
 type HoleRadius = F64 where 0.0 <= it <= 5e5
 
@@ -71,26 +78,41 @@ spec fn is_beside(spot: Point, hole: Point, other_hole: Point, hole_radius: F64)
     and (spot - hole).dot(toward(hole, other_hole)) < distance(hole, other_hole) / 2.0
 }
 
-// Returns where a hole's letter goes. That's below the hole, unless it would be cut off there and
-// there's room between the holes.
-fn letter_spot(hole: Point, other_hole: Point, hole_radius: HoleRadius, margin: F64) -> Point {
+// Where a hole's letter goes, and what share of its full size it has.
+data Letter { spot: Point, scale: F64 }
+
+// A letter goes below its hole, or between the holes if it can be larger there, and shrinks to stay
+// on the link. If it would be too small to read, it's written full size over the edge.
+fn place_letter(hole: Point, other_hole: Point, hole_radius: HoleRadius, margin: F64) -> Letter {
   proved require has_direction(hole, other_hole)
-  claim is_beside(result, hole, other_hole, hole_radius)
+  claim is_beside(result.spot, hole, other_hole, hole_radius)
 
   inward = toward(hole, other_hole)
   length = distance(hole, other_hole)
-  offset = hole_radius + 2.6
-  goes_between = offset + letter_reach > margin and offset + letter_reach <= length / 2.0
-  if goes_between {
+  scale_below = min((margin - hole_radius) / letter_room, 1.0)
+  scale_between = min(min((length / 2.0 - hole_radius) / letter_room, margin / letter_reach), 1.0)
+  if scale_between > scale_below and scale_between >= least_letter_scale {
+    offset = hole_radius + letter_offset * scale_between
     proof geometry.step_is_short(hole, inward, offset, hole_radius + 3.0)
     proof geometry.step_ahead_stops_before_half(hole, inward, offset, length)
-    return hole + inward * offset
+    return Letter { spot: hole + inward * offset, scale: scale_between }
   }
 
+  scale = if scale_below >= least_letter_scale { scale_below } else { 1.0 }
+  offset = hole_radius + letter_offset * scale
   down = below(inward)
   proof geometry.step_is_short(hole, down, offset, hole_radius + 3.0)
   proof geometry.step_aside_stops_before_half(hole, inward, down, offset, length)
-  hole + down * offset
+  Letter { spot: hole + down * offset, scale }
+}
+
+// Returns how far the hole distance goes above the line between the holes. That's clear of the
+// letters, but on a narrow link it comes down between them, if they leave room.
+fn distance_lift(part: Part, hole_radius: HoleRadius) -> F64 {
+  above_letters = 3.5
+  room = distance(part.holes[0].center, part.holes[1].center) - 2.0 * (hole_radius + letter_room)
+  if distance_font.width_of(hole_distance(part)) > room { return above_letters }
+  (part.shape.margin - distance_font.size / 2.0).clamp(0.0, above_letters)
 }
 
 // The letters and the distance go on the part if they fit, so that they stay with it once it's cut.
@@ -98,19 +120,18 @@ fn markings(part: Part, hole_radius: HoleRadius) -> List<Html> {
   (from, to) = (part.holes[0].center, part.holes[1].center)
   proof geometry.has_both_directions(from, to)
   reading = reading_direction(toward(from, to))
-  font = Font { size: 2.8, anchor: :middle, degrees: reading.y.atan2(reading.x).to_degrees() }
+  font = Font { ..distance_font, degrees: reading.y.atan2(reading.x).to_degrees() }
+  lift = reading.perpendicular() * distance_lift(part, hole_radius)
   var marks: List<Html> = [
     svg.line([from, to], Pen { ..pencil, is_dashed: true }),
-    svg.text(from.mix(to, 0.5) + reading.perpendicular() * 3.5, hole_distance(part), Font {
-      ..font,
-      size: 2.8,
-    }),
+    svg.text(from.mix(to, 0.5) + lift, hole_distance(part), font),
   ]
   for index, hole in part.holes {
     marks.push(svg.circle(hole.center, hole_radius, ink))
     marks.push(svg.cross(hole.center, hole_radius, pencil))
-    beside = letter_spot(hole.center, part.holes[1 - index].center, hole_radius, part.shape.margin)
-    marks.push(svg.text(beside, hole.pivot.letter, letter_font))
+    letter = place_letter(hole.center, part.holes[1 - index].center, hole_radius, part.shape.margin)
+    scaled = Font { ..letter_font, size: letter_font.size * letter.scale }
+    marks.push(svg.text(letter.spot, hole.pivot.letter, scaled))
   }
 
   if part.is_plate { marks.push(axes()) }

@@ -79,13 +79,13 @@ pub proof fn has_both_directions(from: Point, to: Point) {
 }
 
 pub proof fn step_is_short(from: Point, way: Point, length: F64, limit: F64) {
-  require is_in_range(from), is_short(way), 1.0 <= length <= 1e6, length + 0.2 <= limit
+  require is_in_range(from), is_short(way), 0.5 <= length <= 1e6, length + 0.2 <= limit
   claim is_within(from + way * length, from, limit)
 }
 
 pub proof fn step_ahead_stops_before_half(from: Point, ahead: Point, length: F64, whole: F64) {
-  require is_in_range(from), is_unit(ahead), 1.0 <= length <= 1e6
-  require whole <= 3e8, length + 2.0 <= whole / 2.0
+  require is_in_range(from), is_unit(ahead), 0.5 <= length <= 1e6
+  require whole <= 3e8, length + 0.4 <= whole / 2.0
   claim (from + ahead * length - from).dot(ahead) < whole / 2.0
 }
 
@@ -97,6 +97,6 @@ pub proof fn step_aside_stops_before_half(
   whole: F64,
 ) {
   require is_in_range(from), is_short(ahead), is_short(way), way.dot(ahead).abs() <= 1e-14
-  require 1.0 <= length <= 1e6, 0.005 <= whole <= 3e8
+  require 0.5 <= length <= 1e6, 0.005 <= whole <= 3e8
   claim (from + way * length - from).dot(ahead) < whole / 2.0
 }
