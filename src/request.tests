@@ -75,3 +75,10 @@ test "a size under 0.01 mm or over a kilometer is refused" {
     == "\"{field}\": must be from 0.01 to 1000000"
   expect complaint(`"min_hole_distance": 30`, `"hole_diameter": 0.01`) == "accepted"
 }
+
+test "a pose that's repeated a full turn later is refused, though its angle rounds differently" {
+  source = knee_json
+    .replace(`"angle": 0}`, `"angle": 0.1}`)
+    .replace(`"x": -46, "y": -31.5, "angle": -50`, `"x": 0, "y": -60, "angle": 360.1`)
+  expect parse(source) fails json.Error { .. }
+}
