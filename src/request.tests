@@ -82,3 +82,24 @@ test "a pose that's repeated a full turn later is refused, though its angle roun
     .replace(`"x": -46, "y": -31.5, "angle": -50`, `"x": 0, "y": -60, "angle": 360.1`)
   expect parse(source) fails json.Error { .. }
 }
+
+type Thousandths = Int where -360_000 <= it <= 360_000
+type Turns = Int where -1000 <= it <= 1000
+
+test "two poses count as one just if they're whole turns apart, in the same place" (
+  angle: Thousandths,
+  turns: Turns,
+) {
+  pose = ShinPose { x: 3.0, y: 4.0, angle: F64(angle) / 1000.0 }
+  turned = ShinPose { ..pose, angle: F64(angle + 360_000 * turns) / 1000.0 }
+  (twin, is_different) = each(
+    (turned, false),
+    (ShinPose { ..turned, angle: turned.angle + 0.00001 }, true),
+    (ShinPose { ..turned, angle: turned.angle + 180.0 }, true),
+    (ShinPose { ..turned, x: 3.001 }, true),
+    (ShinPose { ..turned, y: 4.001 }, true),
+  )
+  far = ShinPose { ..pose, x: 50.0 }
+  poses = each([pose, twin, far], [pose, far, twin], [far, pose, twin])
+  expect are_different(poses) == is_different
+}
