@@ -25,6 +25,7 @@
 - The steps turn bar AB one way, by at most 1° each, and the three poses are among them.
 - A pose's angle counts modulo 360°. Between the poses, the shin plate goes wherever the linkage
   takes it, which may be past the first or the last pose's angle.
+- Two poses are equal if they have the same x and y, and angles within a millionth of a degree.
 - A is never to the right of D. Of equally good linkages, the one whose A is farthest left wins.
   Linkages are equally good if their flattest angles round to the same millionth of a degree.
 - A region includes its edge, and may be just a line or a point. That suits one of the plates at a

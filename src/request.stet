@@ -33,9 +33,14 @@ pub data ShinPose { x: Coordinate, y: Coordinate, angle: Degrees }
 
 type ShinPoses = [ShinPose; 3] where are_different(it), "must be three different poses"
 
+// Angles are compared to a millionth of a degree, since 0.1 and 360.1 round differently.
+fn is_same_pose(one: Pose, other: Pose) -> Bool {
+  one.origin == other.origin and distance(one.x_axis, other.x_axis).to_degrees() < 1e-6
+}
+
 fn are_different(poses: [ShinPose; 3]) -> Bool {
   [first, second, third] = [poses[0].pose(), poses[1].pose(), poses[2].pose()]
-  first != second and second != third and first != third
+  not (is_same_pose(first, second) or is_same_pose(second, third) or is_same_pose(first, third))
 }
 
 pub data Request {
