@@ -9,6 +9,20 @@
   fixed pivots, and the shin plate has its own for the attachment points.
 - **Which linkage is chosen, if several work?** The one whose flattest joint stays farthest from
   flat.
+- **May the shin turn past the first or the last pose's angle?** Today it may, with no warning. Take
+  the poses (0, -60, 0°), (-32, -35, -7°) and (-37, -35, -31°), regions of ±80 mm and an allowed
+  angle of 10°. The chosen linkage first turns the shin 9° the other way, which would overextend a
+  knee. The alternative is to reject such linkages.
+- **Should a bar have to clear the other bar's pins?** Today it needn't. With `min_hole_distance` at
+  10, the example's bars pass 8.3 mm from the middle of a pin, and need 10 mm if the pin goes through
+  their layer. Checking this needs the order of the layers, and would reject more linkages.
+- **Should both plates be able to have regions that are just lines?** Today that nearly always gives
+  "no linkage", at any `--grid`, even if one exists. The alternative is to solve along the lines.
+- **Should a joint that's exactly at the allowed angle always pass?** Today rounding decides, so an
+  exact 45° may be rejected at 45, and printed as 44.9°. The alternative is to allow a millionth of a
+  degree, which would loosen rule 2 by that much.
+- **Should the three drawings be replaced all together?** Today a run that's stopped or exits with 3
+  can leave new templates beside an old sweep, and nothing in the drawings shows it.
 
 ## Rules that must always hold
 1. The chosen linkage reaches all three poses, in order, without being taken apart. Its links
