@@ -1,4 +1,3 @@
-import arrays
 import ./geometry { Pose, direction }
 import ./linkage { Bar, Linkage }
 import ./motion
@@ -137,19 +136,21 @@ fn Sizes.radius(self) -> F64 { F64(@hole) / 20.0 }
 fn Sizes.width(self) -> F64 { F64(@hole) / 10.0 + F64(@rim) / 25.0 }
 fn Sizes.length(self) -> F64 { F64(@hole + @web) / 10.0 }
 
+// Returns the shin plate's pose in a rhombus whose bars are at this angle.
+fn Sizes.slid(self, radians: F64) -> Pose {
+  Pose { origin: direction(radians) * @length(), x_axis: point(1.0, 0.0) }
+}
+
 // Returns the parts of a rhombus. Its plates are as narrow as its bars, but lie at a tilt.
 fn Sizes.parts(self) -> [Part; 4] {
-  toward_tilt = F64(@tilt).to_radians()
-  (start, end) = (point(0.0, 0.0), direction(toward_tilt) * @length())
+  tilt = F64(@tilt).to_radians()
+  (start, end) = (point(0.0, 0.0), direction(tilt) * @length())
   linkage = Linkage {
     first_bar: Bar { fixed: start, attachment: start },
     other_bar: Bar { fixed: end, attachment: end },
   }
 
-  poses = arrays.map([1.0, 1.1, 1.2], turn => {
-    Pose { origin: direction(toward_tilt + turn) * @length(), x_axis: point(1.0, 0.0) }
-  })
-
+  poses = [@slid(tilt + 1.0), @slid(tilt + 1.1), @slid(tilt + 1.2)]
   bare = Plate { ..knee().shin, covers: [] }
   request = Request { ..knee(), thigh: bare, shin: bare, link_width: @width(), hole_diameter: 0.1 }
   parts.parts_of(motion.step_through(linkage, poses, 1.0), request)
