@@ -53,11 +53,17 @@ test "if no linkage works, it says why, and names an angle that would" with scen
   })
 }
 
-// A request with these poses, each given as x, y and angle, and with wide regions.
-fn request_for(poses: [(Int, Int, Int)]) -> Text {
+// A request with these poses, each given as x, y and angle, and with a box of ±`reach` on each
+// plate.
+fn request_for(
+  poses: [(Int, Int, Int)],
+  reach: Int = 50,
+  limits: Str = `"min_joint_angle": 1`,
+) -> Text {
   list = poses.map(((x, y, angle)) => "\{\"x\": {x}, \"y\": {y}, \"angle\": {angle}}").join(", ")
-  plate = `{"regions": [{"shape": "box", "x": [-50, 50], "y": [-50, 50]}]}`
-  "\{\"poses\": [{list}], \"thigh\": {plate}, \"shin\": {plate}, \"min_joint_angle\": 1}"
+  span = "[-{reach}, {reach}]"
+  plate = "\{\"regions\": [\{\"shape\": \"box\", \"x\": {span}, \"y\": {span}}]}"
+  "\{\"poses\": [{list}], \"thigh\": {plate}, \"shin\": {plate}, {limits}}"
 }
 
 test "poses of a plain hinge are pointed out" with scenarios {
@@ -132,5 +138,15 @@ test "a folder that can't be made exits with 3" with scenarios {
   with_request(knee_json, () => {
     expect run_command("in.json --grid 8 --out in.json")
       == refusal(3, `"in.json": it isn't a folder`)
+  })
+}
+
+// The linkage that stays farthest from flat for these poses first turns the shin 9.1° backward.
+const backward_poses = [(0, -60, 0), (-32, -35, -7), (-37, -35, -31)]
+
+test "a hinge that would bend the knee backward is rejected" with scenarios {
+  with_request(request_for(backward_poses, 80, `"min_joint_angle": 10`), () => {
+    run = run_command("in.json")
+    expect (run.exit_code, run.stdout) == (1, "")
   })
 }
