@@ -12,6 +12,9 @@ type Degrees = F64 where it.is_finite(), "must be a finite number"
 // Right next to flat, rounding would decide whether a joint jams.
 type AllowedAngle = F64 where 0.1 <= it < 90.0, "must be at least 0.1 and below 90"
 
+// How many degrees the shin plate may turn past the poses.
+type AllowedOvershoot = F64 where 0.1 <= it <= 360.0, "must be from 0.1 to 360"
+
 type Pair = [Coordinate; 2]
 type Span = [Coordinate; 2] where it[0] <= it[1], "must give its lower end first"
 
@@ -48,6 +51,7 @@ pub data Request {
   thigh: Plate,
   shin: Plate,
   min_joint_angle: AllowedAngle,
+  max_overshoot: AllowedOvershoot = 1.0,
   min_hole_distance: Length = 20.0,
   link_width: Length = 16.0,
   hole_diameter: Length = 4.0,

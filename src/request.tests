@@ -103,3 +103,18 @@ test "two poses count as one just if they're whole turns apart, in the same plac
   poses = each([pose, twin, far], [pose, far, twin], [far, pose, twin])
   expect are_different(poses) == is_different
 }
+
+test "max_overshoot is from 0.1 to 360, and 1 unless the request says otherwise" {
+  expect parse(knee_json).max_overshoot == 1.0
+  degrees = each(0.1, 7.6, 360.0)
+  source = knee_json.replace(`"min_hole_distance": 30`, "\"max_overshoot\": {degrees}")
+  expect parse(source).max_overshoot == degrees
+}
+
+test "any other max_overshoot is refused by name" {
+  field = `"max_overshoot": `
+  refusal = complaint(`"min_hole_distance": 30`, field + each("0.09", "0", "-1", "360.01", `"NaN"`))
+  expect refusal == field + "must be from 0.1 to 360"
+  expect complaint(`"min_hole_distance": 30`, field + each("null", `"5"`, "true", "1e999"))
+    .starts_with(field)
+}
