@@ -55,6 +55,10 @@ pub fn Position.joint_angle(self, pivot: Pivot) -> F64 {
   back.cross(on).atan2(back.dot(on)).to_degrees()
 }
 
+// Returns the shin plate's angle in degrees, give or take an amount that's fixed for each linkage.
+// It has no jump at 180° or 360°, since a joint's angle only jumps where the joint lies flat.
+pub fn Position.shin_angle(self) -> F64 { @joint_angle(:a) + @joint_angle(:b) }
+
 // Returns how many degrees a joint is from lying flat, whether folded shut or stretched straight.
 pub fn Position.angle_from_flat(self, pivot: Pivot) -> F64 {
   angle = @joint_angle(pivot).abs()

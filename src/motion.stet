@@ -181,3 +181,17 @@ pub fn Motion.flattest_angle(self) -> F64 { flattest_angle(@steps) }
 pub fn Motion.pose_positions(self) -> [Position; 3] {
   [@steps[0], @steps[@second_pose_step], @steps[@steps.size - 1]]
 }
+
+// Whether the shin's angle at every step is at most `limit` below one that it has at a pose, and at
+// most `limit` above one.
+pub spec fn stays_near_poses(motion: Motion, limit: F64) -> Bool {
+  opaque
+  first = motion.steps[0].shin_angle()
+  second = motion.steps[motion.second_pose_step].shin_angle()
+  third = motion.steps[motion.steps.size - 1].shin_angle()
+  every step in motion.steps {
+    angle = step.shin_angle()
+    (first - angle <= limit or second - angle <= limit or third - angle <= limit)
+      and (angle - first <= limit or angle - second <= limit or angle - third <= limit)
+  }
+}

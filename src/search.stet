@@ -195,6 +195,9 @@ pub fn best_linkage(request: Request, grid: Grid) -> Motion {
       and identical(result.allowed_angle, request.min_joint_angle)
   }
 
+  // At no step does the shin turn farther past the poses than the engineer allows.
+  claim if succeeds { motion.stays_near_poses(result, request.max_overshoot) }
+
   // Every pivot sits in an allowed region.
   claim if succeeds {
     request.thigh.allows(result.linkage.first_bar.fixed)

@@ -177,3 +177,86 @@ test "a linkage on the right wins if it's only a little better" {
   expect chosen_from_a_row(0.0, -0.00001) == "30"
   expect chosen_from_a_row(0.0, 0.00001) == "0"
 }
+
+// The model follows the ticket's words: it adds up how far the line from B to C turns at each step.
+fn plain_overshoot(found: Motion) -> F64 {
+  var angles: List<F64> = [0.0]
+  for i in 1..found.steps.size {
+    (was, now) = (found.steps[i - 1].c - found.steps[i - 1].b, found.steps[i].c - found.steps[i].b)
+    angles.push(angles[i - 1] + was.cross(now).atan2(was.dot(now)).to_degrees())
+  }
+
+  var at_poses = [angles[0], angles[found.second_pose_step], angles[angles.size - 1]]
+  at_poses.sort()
+  angles.sort()
+  max(at_poses[0] - angles[0], angles[angles.size - 1] - at_poses[2])
+}
+
+// Returns the motion of each pair of bars that keeps every rule, leaving aside its overshoot.
+fn otherwise_working(request: Request, grid: Grid) -> List<Motion> {
+  poses = request.shin_poses()
+  bars = find_bars(request, grid)
+  var motions = List<Motion>()
+  for i, first_bar in bars {
+    for other_bar in bars[i + 1..] {
+      linkage = Linkage { first_bar, other_bar }
+      if is_cramped(linkage, poses, request.min_hole_distance) { continue }
+      stepped = motion.step_through(linkage, poses, request.min_joint_angle) catch _ { continue }
+      motions.push(stepped)
+    }
+  }
+
+  motions
+}
+
+type Shift = Int where -8 <= it <= 8
+type Heading = Int where -360 <= it <= 360
+type Tenths = Int where 1 <= it <= 60
+
+// A shin that moves far while it hardly turns, so that many of its linkages overshoot. It may bend
+// either way, from any heading, and the second pose's angle may lie outside the other two.
+data Swing {
+  shifts: [Shift; 5],
+  heading: Heading,
+  is_mirrored: Bool,
+  is_reversed: Bool,
+  limit: Tenths,
+}
+
+fn Swing.request(self) -> Request {
+  way = if @is_mirrored { -1 } else { 1 }
+  poses = [
+    (0, -60, 0),
+    (-27 + @shifts[0], -38 + @shifts[1], -5 + @shifts[2]),
+    (-48 + @shifts[3], -35 + @shifts[4], -33),
+  ].map(((x, y, turn)) => ShinPose {
+    x: F64(way * x),
+    y: F64(y),
+    angle: F64(@heading + way * turn),
+  })
+
+  plate = Plate { regions: [:box(Box { x: [-80.0, 80.0], y: [-80.0, 80.0] })] }
+  Request {
+    poses: if @is_reversed {
+      [poses[2], poses[1], poses[0]]
+    } else {
+      [poses[0], poses[1], poses[2]]
+    },
+    thigh: plate,
+    shin: plate,
+    min_joint_angle: 1.0,
+    max_overshoot: F64(@limit) / 10.0,
+  }
+}
+
+test "the search chooses the best linkage that keeps within max_overshoot" (swing: Swing) {
+  request = swing.request()
+  kept = otherwise_working(request, 6).filter(one => plain_overshoot(one) <= request.max_overshoot)
+  found = best_linkage(request, 6) catch _ {
+    expect kept.is_empty()
+    return
+  }
+
+  expect plain_overshoot(found) <= request.max_overshoot
+  expect kept.all(rival => rival.flattest_angle() <= found.flattest_angle() + 1e-6)
+}
