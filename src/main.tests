@@ -146,7 +146,15 @@ const backward_poses = [(0, -60, 0), (-32, -35, -7), (-37, -35, -31)]
 
 test "a hinge that would bend the knee backward is rejected" with scenarios {
   with_request(request_for(backward_poses, 80, `"min_joint_angle": 10`), () => {
-    run = run_command("in.json")
-    expect (run.exit_code, run.stdout) == (1, "")
+    message = """
+      no linkage: 2,051 bars fit the regions, but of their pairs
+        1,172,996 put two holes of a link closer than 20 mm
+        922,417 would jam, pass through flat or have to be taken apart
+        1,177 would reach the poses out of order
+        73 would turn the shin too far past the poses (7.6° at best)
+        5,612 would fold a joint flatter than 10°
+      The best of those stays 9.9° from flat. Try other regions, or a finer --grid.
+      """
+    expect run_command("in.json") == refusal(1, message)
   })
 }

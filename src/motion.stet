@@ -182,16 +182,45 @@ pub fn Motion.pose_positions(self) -> [Position; 3] {
   [@steps[0], @steps[@second_pose_step], @steps[@steps.size - 1]]
 }
 
-// Whether the shin's angle at every step is at most `limit` below one that it has at a pose, and at
-// most `limit` above one.
+// Whether an angle is at most `limit` below one of three others, and at most `limit` above one.
+spec fn is_near_range(angle: F64, others: [F64; 3], limit: F64) -> Bool {
+  opaque
+  not (others[0].is_nan() or others[1].is_nan() or others[2].is_nan())
+    and (others[0] - angle <= limit or others[1] - angle <= limit or others[2] - angle <= limit)
+    and (angle - others[0] <= limit or angle - others[1] <= limit or angle - others[2] <= limit)
+}
+
+// Whether no step turns the shin more than `limit` past the angles that it has at the poses.
 pub spec fn stays_near_poses(motion: Motion, limit: F64) -> Bool {
   opaque
   first = motion.steps[0].shin_angle()
   second = motion.steps[motion.second_pose_step].shin_angle()
   third = motion.steps[motion.steps.size - 1].shin_angle()
   every step in motion.steps {
-    angle = step.shin_angle()
-    (first - angle <= limit or second - angle <= limit or third - angle <= limit)
-      and (angle - first <= limit or angle - second <= limit or angle - third <= limit)
+    is_near_range(step.shin_angle(), [first, second, third], limit)
   }
+}
+
+// Returns how far an angle is outside the range of three others. It's negative if it's inside.
+fn past_range(angle: F64, others: [F64; 3]) -> F64 {
+  claim every limit: F64 {
+    if 0.0 <= limit <= 360.0 { (result <= limit) == is_near_range(angle, others, limit) }
+  }
+
+  least = min(others[0], min(others[1], others[2]))
+  greatest = max(others[0], max(others[1], others[2]))
+  max(least - angle, angle - greatest)
+}
+
+// Returns how many degrees the shin turns below the least of its angles at the poses, or above the
+// greatest. It's 0 if the shin stays between them.
+pub fn Motion.overshoot(self) -> F64 {
+  // It's the least limit that the shin stays within.
+  claim every limit: F64 {
+    if 0.0 <= limit <= 360.0 { (result <= limit) == stays_near_poses(self, limit) }
+  }
+
+  [first, second, third] = @pose_positions()
+  at_poses = [first.shin_angle(), second.shin_angle(), third.shin_angle()]
+  @steps.map(step => past_range(step.shin_angle(), at_poses)).max() else panic("a motion has steps")
 }

@@ -160,3 +160,18 @@ test "just the linkages that a finer model passes are accepted, and their links 
     }
   }
 }
+
+test "a shin that only slides has no overshoot" {
+  expect step_by(parallelogram, [50.0, 80.5, 140.0], 30.0).overshoot() < 1e-9
+}
+
+test "overshoot is measured from all three poses' angles" {
+  // The shin plate's angle is least when the bars are parallel, with AB at 90°.
+  sizes = Dimensions { thigh: 40.0, first_bar: 20.0, shin: 50.0, other_bar: 50.0 }
+  expect step_by(sizes, [60.0, 90.0, 120.0], 1.0).overshoot() < 1e-9
+
+  nearest = sizes.pose(110.0) else panic("can't close")
+  past = (nearest.x_axis.y.asin() - (30.0 / 50.0).asin()).to_degrees()
+  overshoot = step_by(sizes, each([60.0, 110.0, 120.0], [120.0, 110.0, 60.0]), 1.0).overshoot()
+  expect past > 0.1 and overshoot.is_near(past, 0.001)
+}

@@ -13,6 +13,14 @@ pub fn coordinates(spot: Point) -> Text { "({millimeters(spot.x)}, {millimeters(
 // Rounds down, so that a linkage never sounds farther from flat than it is.
 fn degrees(angle: F64) -> Text { "{((angle * 10.0).floor() / 10.0).to_fixed(1)}°" }
 
+// Rounds up, so that a request with this as its `max_overshoot` allows the overshoot.
+fn degrees_past(overshoot: F64) -> Text {
+  // `ceil` would fall short where multiplying by 10 rounds down to a whole number.
+  tenths = (overshoot * 10.0).floor()
+  rounded = if tenths / 10.0 >= overshoot { tenths / 10.0 } else { (tenths + 1.0) / 10.0 }
+  "{rounded.to_fixed(1)}°"
+}
+
 fn describe_pivot(motion: Motion, pivot: Pivot) -> Text {
   linkage = motion.linkage
   (plate, spot) = match pivot {
@@ -64,6 +72,10 @@ pub fn no_linkage(request: Request, tally: Tally) -> Text {
     (tally.cramped, "put two holes of a link closer than {request.min_hole_distance} mm"),
     (tally.jams, "would jam, pass through flat or have to be taken apart"),
     (tally.out_of_order, "would reach the poses out of order"),
+    (
+      tally.overshoots,
+      "would turn the shin too far past the poses ({degrees_past(tally.least_overshoot)} at best)",
+    ),
     (tally.too_flat, "would fold a joint flatter than {request.min_joint_angle}°"),
   ]
   for (count, reason) in reasons {

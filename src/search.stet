@@ -12,6 +12,8 @@ pub data Tally {
   out_of_order: Int = 0,
   too_flat: Int = 0,
   best_too_flat: F64 = 0.0,  // How far from flat the best of those stays, in degrees.
+  overshoots: Int = 0,
+  least_overshoot: F64 = F64.infinity(),  // How far the best of those turns past the poses.
 }
 
 fn Tally.add(edit self, rejection: Rejection) {
@@ -23,6 +25,11 @@ fn Tally.add(edit self, rejection: Rejection) {
       @best_too_flat = max(@best_too_flat, angle)
     }
   }
+}
+
+fn Tally.add_overshoot(edit self, degrees: F64) {
+  @overshoots += 1
+  @least_overshoot = min(@least_overshoot, degrees)
 }
 
 pub type NoLinkage { pub tally: Tally }
@@ -90,6 +97,7 @@ fn plain_score(linkage: Linkage, request: Request) -> F64? {
   if is_cramped(linkage, poses, request.min_hole_distance) { return none }
   at_poses = motion.check_poses(linkage, poses, request.min_joint_angle) catch _ { return none }
   stepped = motion.step_through(linkage, poses, request.min_joint_angle) catch _ { return none }
+  if not (stepped.overshoot() <= request.max_overshoot) { return none }
   min(score(at_poses), score(stepped.flattest_angle()))
 }
 
@@ -118,6 +126,7 @@ spec fn is_sound(found: Motion, request: Request) -> Bool {
   (first, other) = (found.linkage.first_bar, found.linkage.other_bar)
   identical(found.poses, request.shin_poses())
     and identical(found.allowed_angle, request.min_joint_angle)
+    and motion.stays_near_poses(found, request.max_overshoot)
     and is_allowed(first, request)
     and is_allowed(other, request)
     and keeps_holes_apart(found.linkage, found.poses, request.min_hole_distance)
@@ -166,6 +175,13 @@ fn best_pair(bars: [Bar], request: Request) -> Motion {
 
       candidate = motion.step_through(linkage, poses, request.min_joint_angle) catch rejection {
         tally.add(rejection)
+        continue
+      }
+
+      // This comes last, so that the tally counts the pairs that have no other fault.
+      overshoot = candidate.overshoot()
+      if not (overshoot <= request.max_overshoot) {
+        tally.add_overshoot(overshoot)
         continue
       }
 

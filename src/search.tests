@@ -52,8 +52,8 @@ test "a plate that slides without turning gets a parallelogram" {
     == ["40.000", "30.000", "40.000", "30.000"]
 }
 
-fn tally(request: Request) -> Tally {
-  _ = best_linkage(request, 2) catch NoLinkage(none_found) { return none_found.tally }
+fn tally(request: Request, grid: Grid = 2) -> Tally {
+  _ = best_linkage(request, grid) catch NoLinkage(none_found) { return none_found.tally }
   panic("a linkage was found")
 }
 
@@ -91,7 +91,8 @@ type Nudge = Int where -20 <= it <= 20
 type Allowed = Int where 1 <= it <= 40
 
 test "the search does as well as stepping every candidate" (nudges: [Nudge; 6], allowed: Allowed) {
-  var request = Request { ..knee(), min_joint_angle: F64(allowed) }
+  // Overshoot is measured at bar AB's steps, so it has its own model below.
+  var request = Request { ..knee(), min_joint_angle: F64(allowed), max_overshoot: 360.0 }
   for i in 0..2 {
     edit pose = request.poses[i + 1]
     pose.x += F64(nudges[3 * i])
@@ -259,4 +260,53 @@ test "the search chooses the best linkage that keeps within max_overshoot" (swin
 
   expect plain_overshoot(found) <= request.max_overshoot
   expect kept.all(rival => rival.flattest_angle() <= found.flattest_angle() + 1e-6)
+}
+
+test "the pairs whose only fault is overshoot are counted, and the least is enough" (swing: Swing) {
+  request = swing.request()
+  _ = best_linkage(request, 6) catch NoLinkage(failure) {
+    overshoots = otherwise_working(request, 6).map(plain_overshoot)
+    expect failure.tally.overshoots == overshoots.size
+
+    least = overshoots.min() else return
+    expect failure.tally.least_overshoot.is_near(least, 1e-9)
+    best_linkage(Request { ..request, max_overshoot: failure.tally.least_overshoot }, 6)
+  }
+}
+
+test "a linkage may overshoot by exactly max_overshoot, on either side, and no more" {
+  swing = Swing {
+    shifts: [0; 5],
+    heading: each(0, 180, -175),
+    is_mirrored: each(false, true),
+    is_reversed: each(false, true),
+    limit: 1,
+  }
+
+  least = tally(swing.request(), 6).least_overshoot
+  found = best_linkage(Request { ..swing.request(), max_overshoot: least }, 6)
+  expect plain_overshoot(found).is_near(least, 1e-9)
+  expect tally(Request { ..swing.request(), max_overshoot: least.nextafter(0.0) }, 6).overshoots > 0
+}
+
+type Length = Int where 10 <= it <= 60
+type Stretch = Int where -3 <= it <= 3
+type Between = Int where 31 <= it <= 149
+
+// Near parallelograms can swing this far, and crossed ones turn the shin by more than 180°.
+test "the shin's angle is followed through a wide swing, crossed or not" (
+  bar: Length,
+  stretches: [Stretch; 2],
+  second: Between,
+) {
+  sizes = Dimensions {
+    thigh: 30.0,
+    first_bar: F64(bar),
+    shin: F64(30 + stretches[0]),
+    other_bar: F64(bar + stretches[1]),
+  }
+
+  poses = sizes.poses([30.0, F64(second), 150.0], each(false, true)) else return
+  stepped = motion.step_through(sizes.linkage(), poses, 0.1) catch _ { return }
+  expect stepped.overshoot().is_near(plain_overshoot(stepped), 1e-9)
 }
