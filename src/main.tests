@@ -89,6 +89,9 @@ test "a bad command line or request exits with 2" with scenarios {
     expect run_command("in.json --grid {each(1, 1001)}")
       == refusal(2, "--grid must be 2 to 1000 (see --help)")
     expect run_command("--help").stdout.starts_with("usage: fourbar")
+
+    scenarios.write_file("in.json", knee_allowing(`10, "max_overshoot": 0.09`))
+    expect run_command("in.json") == refusal(2, `in.json: "max_overshoot": must be from 0.1 to 360`)
   })
 }
 
@@ -156,5 +159,114 @@ test "a hinge that would bend the knee backward is rejected" with scenarios {
       The best of those stays 9.9° from flat. Try other regions, or a finer --grid.
       """
     expect run_command("in.json") == refusal(1, message)
+  })
+}
+
+test "a rerun at the least overshoot finds a linkage, and says how far it turns" with scenarios {
+  summary = """
+    Hole distances
+      Thigh plate AD    71.49 mm
+      Bar AB            52.78 mm
+      Shin plate BC     91.15 mm
+      Bar DC            32.28 mm
+    Pivots
+      A  on the thigh at (-62.22, -22.31)    at least 33.6° from flat
+      B  on the shin at (-80.00, -12.00)     at least 10.5° from flat
+      C  on the shin at (11.15, -11.53)      at least 14.9° from flat
+      D  on the thigh at (-20.00, -80.00)    at least 11.6° from flat
+    It reaches the three poses in order. Over 92 checked steps, its flattest joint is 10.5° from flat.
+    The shin turns up to 7.6° past the poses.
+
+    """
+  source = request_for(backward_poses, 80, `"min_joint_angle": 10, "max_overshoot": 7.6`)
+  with_request(source, () => {
+    expect run_command("in.json") == CommandResult { stdout: summary }
+  })
+}
+
+test "if any overshoot is allowed, the flattest joint alone decides" with scenarios {
+  summary = """
+    Hole distances
+      Thigh plate AD    63.18 mm
+      Bar AB            51.43 mm
+      Shin plate BC     77.80 mm
+      Bar DC            35.54 mm
+    Pivots
+      A  on the thigh at (-55.70, -23.22)    at least 44.4° from flat
+      B  on the shin at (-72.00, -12.00)     at least 11.6° from flat
+      C  on the shin at (5.74, -8.84)        at least 15.9° from flat
+      D  on the thigh at (-28.00, -80.00)    at least 11.9° from flat
+    It reaches the three poses in order. Over 90 checked steps, its flattest joint is 11.6° from flat.
+    The shin turns up to 9.1° past the poses.
+
+    """
+  source = request_for(backward_poses, 80, `"min_joint_angle": 10, "max_overshoot": 360`)
+  with_request(source, () => {
+    expect run_command("in.json") == CommandResult { stdout: summary }
+  })
+}
+
+test "the best linkage within the default overshoot is chosen" with scenarios {
+  summary = """
+    Hole distances
+      Thigh plate AD    26.67 mm
+      Bar AB            40.52 mm
+      Shin plate BC     21.20 mm
+      Bar DC            34.54 mm
+    Pivots
+      A  on the thigh at (-53.33, -80.00)    at least 13.9° from flat
+      B  on the shin at (-14.00, -10.26)     at least 20.2° from flat
+      C  on the shin at (7.07, -12.58)       at least 6.0° from flat
+      D  on the thigh at (-26.67, -80.00)    at least 12.3° from flat
+    It reaches the three poses in order. Over 98 checked steps, its flattest joint is 6.0° from flat.
+    The shin turns up to 0.5° past the poses.
+
+    """
+  source = request_for([(0, -60, 0), (-25, -33, -6), (-50, -41, -33)], 80, `"min_joint_angle": 5`)
+  with_request(source, () => {
+    expect run_command("in.json --grid 12") == CommandResult { stdout: summary }
+  })
+}
+
+test "the second pose's angle may be the greatest, across 360°" with scenarios {
+  summary = """
+    Hole distances
+      Thigh plate AD    22.30 mm
+      Bar AB            55.42 mm
+      Shin plate BC     33.21 mm
+      Bar DC            74.98 mm
+    Pivots
+      A  on the thigh at (-80.00, -53.33)    at least 8.3° from flat
+      B  on the shin at (-77.81, -48.71)     at least 17.3° from flat
+      C  on the shin at (-66.67, -80.00)     at least 23.8° from flat
+      D  on the thigh at (-61.13, -65.23)    at least 31.0° from flat
+    It reaches the three poses in order. Over 118 checked steps, its flattest joint is 8.3° from flat.
+    The shin turns up to 0.5° past the poses.
+
+    """
+  source = request_for([(0, -60, 360), (-30, -50, 3), (-39, -26, 331)], 80, `"min_joint_angle": 5`)
+  with_request(source, () => {
+    expect run_command("in.json --grid 12") == CommandResult { stdout: summary }
+  })
+}
+
+test "the example keeps within the poses' angles, so nothing is added" with scenarios {
+  summary = """
+    Hole distances
+      Thigh plate AD    30.14 mm
+      Bar AB            58.70 mm
+      Shin plate BC     30.27 mm
+      Bar DC            59.59 mm
+    Pivots
+      A  on the thigh at (-24.60, 11.86)     at least 39.7° from flat
+      B  on the shin at (34.00, 68.50)       at least 36.8° from flat
+      C  on the shin at (30.00, 38.50)       at least 38.2° from flat
+      D  on the thigh at (-0.36, 29.77)      at least 35.0° from flat
+    It reaches the three poses in order. Over 53 checked steps, its flattest joint is 35.0° from flat.
+
+    """
+
+  with_request(knee_json, () => {
+    expect run_command("in.json") == CommandResult { stdout: summary }
   })
 }

@@ -47,6 +47,12 @@ pub fn summary(motion: Motion) -> Text {
   for pivot in Pivot.all { text.add(describe_pivot(motion, pivot)) }
   text.add("It reaches the three poses in order. Over {motion.steps.size} checked steps, ")
   text.add("its flattest joint is {degrees(motion.flattest_angle())} from flat.\n")
+
+  overshoot = motion.overshoot()
+  if overshoot > 0.1 {
+    text.add("The shin turns up to {degrees_past(overshoot)} past the poses.\n")
+  }
+
   text
 }
 

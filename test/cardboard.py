@@ -128,6 +128,16 @@ def is_inside(loops, spot):
     return crossings % 2 == 1
 
 
+def check_overshoot(request, summary, angles):
+    """Checks how far the shin turned past the poses, given its angle at the start and at every step."""
+    at_poses = angles[::STEPS + 1]
+    overshoot = max(min(at_poses) - min(angles), max(angles) - max(at_poses))
+    assert overshoot < request.get("max_overshoot", 1) + 0.05, overshoot
+    warning = re.search(r"The shin turns up to ([\d.]+)° past the poses", summary)
+    admitted = float(warning[1]) if warning else 0.1
+    assert admitted - 0.15 < overshoot < admitted + 0.05, overshoot
+
+
 def check_drawings(request, summary):
     links = cut_out(request, summary)
     length = {name: abs(holes[name[0]] - holes[name[1]]) for name, (holes, _) in links.items()}
@@ -147,7 +157,7 @@ def check_drawings(request, summary):
     check_labels("sweep", thigh)
 
     b, c = (wanted(request["poses"][0], letter) for letter in "BC")
-    turns = []
+    turns, shin_line, shin_angles = [], c - b, [0]
     for pose in request["poses"][1:]:
         turns.append(cmath.phase((wanted(pose, "C") - d) / (c - d)))
         for step in range(STEPS + 1):
@@ -156,6 +166,8 @@ def check_drawings(request, summary):
                                 / (2 * length["AB"] * abs(c - a)))
             closings = [a + cmath.rect(length["AB"], cmath.phase(c - a) + s * opening) for s in (1, -1)]
             b = min(closings, key=lambda closing: abs(closing - b))
+            shin_angles.append(shin_angles[-1] + math.degrees(cmath.phase((c - b) / shin_line)))
+            shin_line = c - b
 
             for back, joint, on in [(d, a, b), (a, b, c), (b, c, d), (c, d, a)]:
                 angle = abs(math.degrees(cmath.phase((back - joint) / (on - joint))))
@@ -170,6 +182,7 @@ def check_drawings(request, summary):
                         assert is_inside(loops, pivots[first] + (spot - holes[first]) * turn)
         assert abs(b - wanted(pose, "B")) < 0.05 and abs(c - wanted(pose, "C")) < 0.05, pose
     assert turns[0] * turns[1] > 0, "it has to turn back to reach the third pose"
+    check_overshoot(request, summary, shin_angles)
 
 
 def is_designed(request, grid):
@@ -204,6 +217,13 @@ knee = json.loads((Path(__file__).parent / "../examples/knee.json").read_text())
 assert is_designed(knee, 40)
 assert is_designed({**knee, "poses": knee["poses"][::-1], "link_width": 5}, 80)
 assert is_designed({**knee, "link_width": 30, "hole_diameter": 6.5, "min_hole_distance": 36}, 20)
+
+# These poses only have linkages that first turn the shin backward.
+wide = {"regions": [{"shape": "box", "x": [-80, 80], "y": [-80, 80]}]}
+poses = [{"x": x, "y": y, "angle": angle} for x, y, angle in [(0, -60, 0), (-32, -35, -7), (-37, -35, -31)]]
+backward = {"poses": poses, "thigh": wide, "shin": wide, "min_joint_angle": 10}
+assert not is_designed(backward, 40)
+assert is_designed({**backward, "max_overshoot": 7.6}, 40)
 
 # At the larger scale, the coordinates come near their limit.
 rng = random.Random(1)
