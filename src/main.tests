@@ -270,3 +270,26 @@ test "the example keeps within the poses' angles, so nothing is added" with scen
     expect run_command("in.json") == CommandResult { stdout: summary }
   })
 }
+
+test "if the pivots may only sit in slots, it says to widen them, and that works" with scenarios {
+  slots = knee_json
+    .replace(
+      `{"shape": "circle", "center": [0, 15], "radius": 40}`,
+      `{"shape": "box", "x": [-40, 0], "y": [12, 12]}, {"shape": "box", "x": [-20, 20], "y": [30, 30]}`,
+    )
+    .replace(
+      `{"shape": "box", "x": [-40, 40], "y": [10, 70]}`,
+      `{"shape": "box", "x": [34, 34], "y": [50, 80]}, {"shape": "box", "x": [30, 30], "y": [20, 50]}`,
+    )
+    .replace(`"min_hole_distance": 30`, `"min_hole_distance": 20`)
+  with_request(slots, () => {
+    message = "no linkage: it needs 2 bars with both ends in the regions, and 0 fit. "
+      + "Every region is a line or a point, so the search may miss a linkage. "
+      + "Widen one plate's regions."
+    expect run_command("in.json") == refusal(1, message)
+
+    widened = slots.replace("[12, 12]", "[11, 13]").replace(`"y": [30, 30]`, `"y": [29, 31]`)
+    scenarios.write_file("in.json", widened)
+    expect run_command("in.json").exit_code == 0
+  })
+}
