@@ -62,6 +62,15 @@ fn shared_center(poses: Poses) -> Point? {
   if distance(poses[2].place(poses[0].locate(center)), center) < 0.01 { center } else { none }
 }
 
+// One end of each bar is worked out, and hardly ever lands on a line, however fine the grid is.
+fn advice(request: Request) -> Str {
+  if request.thigh.has_area() or request.shin.has_area() {
+    "Try other regions, or a finer --grid."
+  } else {
+    "Every region is a line or a point, so the search may miss a linkage. Widen one plate's regions."
+  }
+}
+
 // Says why nothing was found, and what to change.
 pub fn no_linkage(request: Request, tally: Tally) -> Text {
   if shared_center(request.shin_poses()) is some(center) {
@@ -70,7 +79,7 @@ pub fn no_linkage(request: Request, tally: Tally) -> Text {
 
   if tally.bars < 2 {
     return "no linkage: it needs 2 bars with both ends in the regions, and {tally.bars} fit. "
-      + "Try other regions, or a finer --grid."
+      + advice(request)
   }
 
   var text = "no linkage: {tally.bars.with_commas()} bars fit the regions, but of their pairs\n"
@@ -92,5 +101,5 @@ pub fn no_linkage(request: Request, tally: Tally) -> Text {
     text.add("The best of those stays {degrees(tally.best_too_flat)} from flat. ")
   }
 
-  text + "Try other regions, or a finer --grid."
+  text + advice(request)
 }

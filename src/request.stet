@@ -83,6 +83,16 @@ fn Region.has(self, spot: Point) -> Bool {
 
 pub fn Plate.allows(self, pivot: Point) -> Bool { @regions.any(region => region.has(pivot)) }
 
+fn Region.has_area(self) -> Bool {
+  match self {
+    :box(box) => box.x[0] < box.x[1] and box.y[0] < box.y[1]
+    :circle(circle) => circle.radius > 0.0
+  }
+}
+
+// Whether any of its regions is more than a line or a point.
+pub fn Plate.has_area(self) -> Bool { @regions.any(region => region.has_area()) }
+
 // How many parts each side of a region is divided into, to find points to try. The time grows
 // with its fourth power, and the example would take hours at the limit.
 pub type Grid = Int where 2 <= it <= 1000
