@@ -293,3 +293,12 @@ test "if the pivots may only sit in slots, it says to widen them, and that works
     expect run_command("in.json").exit_code == 0
   })
 }
+
+test "pairs that only overshoot are reported even if one pin would nearly do" with scenarios {
+  source = request_for([(0, -60, 0), (-11, -46, -12), (1, 2, 3)], 80, `"min_joint_angle": 10`)
+    .replace(`"x": 1, "y": 2, "angle": 3`, `"x": -11, "y": -46.001, "angle": -12.002`)
+  with_request(source, () => {
+    run = run_command("in.json --grid 12")
+    expect run.exit_code == 1 and run.stderr.contains("would turn the shin too far past the poses")
+  })
+}
