@@ -73,7 +73,8 @@ fn advice(request: Request) -> Str {
 
 // Says why nothing was found, and what to change.
 pub fn no_linkage(request: Request, tally: Tally) -> Text {
-  if shared_center(request.shin_poses()) is some(center) {
+  // Poses that only nearly share a center may have linkages that a larger `max_overshoot` allows.
+  if tally.overshoots == 0 and shared_center(request.shin_poses()) is some(center) {
     return "no linkage: the poses all turn about {coordinates(center)}, so one pin there will do"
   }
 
