@@ -1,29 +1,5 @@
 # Notes
 
-## Open questions
-- **Which joints does the allowed angle cover?** SPEC.md says "joints", so it covers all four, and
-  both ways of lying flat: folded shut (0°) and stretched straight (180°). A textbook would limit
-  only the transmission angle, at one joint. That accepts more linkages, but supposes a motor on one
-  link, and a knee is pushed from the shin.
-- **Do the regions limit the moving pivots too?** Taken as yes. The thigh plate has regions for the
-  fixed pivots, and the shin plate has its own for the attachment points.
-- **Which linkage is chosen, if several work?** The one whose flattest joint stays farthest from
-  flat.
-- **May the shin turn past the first or the last pose's angle?** Today it may, with no warning. Take
-  the poses (0, -60, 0°), (-32, -35, -7°) and (-37, -35, -31°), regions of ±80 mm and an allowed
-  angle of 10°. The chosen linkage first turns the shin 9° the other way, which would overextend a
-  knee. The alternative is to reject such linkages.
-- **Should a bar have to clear the other bar's pins?** Today it needn't. With `min_hole_distance` at
-  10, the example's bars pass 8.3 mm from the middle of a pin, and need 10 mm if the pin goes through
-  their layer. Checking this needs the order of the layers, and would reject more linkages.
-- **Should both plates be able to have regions that are just lines?** Today that nearly always gives
-  "no linkage", at any `--grid`, even if one exists. The alternative is to solve along the lines.
-- **Should a joint that's exactly at the allowed angle always pass?** Today rounding decides, so an
-  exact 45° may be rejected at 45, and printed as 44.9°. The alternative is to allow a millionth of a
-  degree, which would loosen rule 2 by that much.
-- **Should the three drawings be replaced all together?** Today a run that's stopped or exits with 3
-  can leave new templates beside an old sweep, and nothing in the drawings shows it.
-
 ## Rules that must always hold
 1. The chosen linkage reaches all three poses, in order, without being taken apart. Its links
    keep their lengths, and A and D stay put.
@@ -34,16 +10,32 @@
 5. The templates are full size: the holes are as far apart on paper as their labels say.
 6. No moving part ever leaves the outline of the swept space.
 7. No link's holes are closer than `min_hole_distance`.
+8. At no checked step does the chosen linkage turn the shin more than `max_overshoot` past the poses.
+9. Among those that the search tries, no linkage that keeps every rule is passed over for a worse
+   one, or for "no linkage". So `max_overshoot` only changes the choice, and its drawings, if the
+   linkage that would otherwise be chosen goes past it.
 
 ## Other rules
 - The steps turn bar AB one way, by at most 1° each, and the three poses are among them.
-- A pose's angle counts modulo 360°. Between the poses, the shin plate goes wherever the linkage
-  takes it, which may be past the first or the last pose's angle.
+- The allowed angle covers all four joints, and both ways of lying flat: folded shut (0°) and
+  stretched straight (180°). It has no tolerance, so rounding may reject a joint that's exactly at it.
+- The regions limit the moving pivots as well as the fixed ones.
+- A pose's angle counts modulo 360°, so the shin may reach a pose at -170° by turning +190°.
+  Overshoot is measured from the angles that the shin really turns to.
+- Overshoot is rounded up to 0.1° when it's printed. The chosen linkage's is left out if it's 0.1°
+  or less.
+- With no linkage, a pair only counts as turning the shin too far if it has no other fault. A pair
+  that folds too flat may overshoot as well, so a rerun at the best angle from flat can still fail.
+- With no linkage, poses that turn about one point, within 0.01 mm, are told to use one pin. If any
+  pair failed only on overshoot, the counts are given instead.
 - Two poses are equal if they have the same x and y, and angles within a millionth of a degree.
+- The flattest joint decides the ranking. Overshoot only rejects, so less of it is no better.
 - A is never to the right of D. Of equally good linkages, the one whose A is farthest left wins.
   Linkages are equally good if their flattest angles round to the same millionth of a degree.
 - A region includes its edge, and may be just a line or a point. That suits one of the plates at a
-  time, since the other end of each bar is worked out and needs some room.
+  time, since the other end of each bar is worked out and needs some room. The search doesn't solve
+  along lines. If both plates have only lines and points and nothing is found, it says to widen one
+  plate's regions, and doesn't suggest a finer grid.
 - A plate is the smallest convex shape that leaves its margin around its holes, its origin and its
   `covers`. It may reach outside the regions, which only limit pivots.
 - A pivot's letter goes below its hole, or between the holes if it can be larger there. It shrinks
@@ -60,5 +52,6 @@
 - A request is refused if it has an unknown field, two equal poses, a coordinate or a size beyond a
   kilometer, a width, diameter or distance under 0.01 mm, a `min_joint_angle` under 0.1° or from 90°
   up, or a hole as large as `link_width` or `min_hole_distance`.
+- Bars aren't checked against pins, so a bar may hit the other bar's pin.
 - A run that finds no linkage saves nothing, and leaves any earlier drawings. Each file is replaced
-  whole, but a run that's stopped or exits with 3 may have replaced only some of the three.
+  whole, but a run that's stopped or exits with 3 may leave old and new drawings together.
