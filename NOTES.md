@@ -11,9 +11,12 @@
 6. No moving part ever leaves the outline of the swept space.
 7. No link's holes are closer than `min_hole_distance`.
 8. At no checked step does the chosen linkage turn the shin more than `max_overshoot` past the poses.
-9. Among those that the search tries, no linkage that keeps every rule is passed over for a worse
-   one, or for "no linkage". So `max_overshoot` only changes the choice, and its drawings, if the
-   linkage that would otherwise be chosen goes past it.
+9. When I stack the links as I'm told, no spacer overlaps a link or another spacer at any checked
+   step.
+10. Among those that the search tries, no linkage that keeps every rule, in some allowed order, is
+    passed over for a worse one, or for "no linkage". So `max_overshoot`, `layers` and
+    `spacer_diameter` only change the choice, and the drawings of its poses and its sweep, if the
+    linkage that would otherwise be chosen goes past that limit or works in no allowed order.
 
 ## Other rules
 - The steps turn bar AB one way, by at most 1° each, and the three poses are among them.
@@ -24,12 +27,14 @@
   Overshoot is measured from the angles that the shin really turns to.
 - Overshoot is rounded up to 0.1° when it's printed. The chosen linkage's is left out if it's 0.1°
   or less.
-- With no linkage, a pair only counts as turning the shin too far if it has no other fault. A pair
-  that folds too flat may overshoot as well, so a rerun at the best angle from flat can still fail.
+- With no linkage, a pair only counts as turning the shin too far if it has no other fault. It only
+  counts as running into a spacer if it has no other fault except perhaps overshoot. A pair that
+  folds too flat may have either fault as well, so a rerun at the best angle from flat can still fail.
 - With no linkage, poses that turn about one point, within 0.01 mm, are told to use one pin. If any
-  pair failed only on overshoot, the counts are given instead.
+  pair failed only on overshoot or its spacers, or both, the counts are given instead.
 - Two poses are equal if they have the same x and y, and angles within a millionth of a degree.
-- The flattest joint decides the ranking. Overshoot only rejects, so less of it is no better.
+- The flattest joint decides the ranking. Overshoot and stacking only reject, so less overshoot,
+  fewer spacers or wider gaps don't make a linkage better.
 - A is never to the right of D. Of equally good linkages, the one whose A is farthest left wins.
   Linkages are equally good if their flattest angles round to the same millionth of a degree.
 - A region includes its edge, and may be just a line or a point. That suits one of the plates at a
@@ -41,9 +46,9 @@
 - A pivot's letter goes below its hole, or between the holes if it can be larger there. It shrinks
   to stay on the link, down to a quarter of its size. If there's no 1.2 mm of cardboard for even
   that, it's written full size over the edge.
-- A link's caption always gives its hole distance. It's also written on the link, where the outline
-  may cut it if the link is under 3 mm wide, or under 10 mm wide with less than 25 mm of cardboard
-  between its holes. On so short a link, a hole over 5 mm may cut it too.
+- A link's caption always gives its hole distance and its layer. The distance is also written on the
+  link, where the outline may cut it if the link is under 3 mm wide, or under 10 mm wide with less
+  than 25 mm of cardboard between its holes. On so short a link, a hole over 5 mm may cut it too.
 - The templates go on the smallest of A4 to A0 that holds them upright, or else on a larger page.
   They're never scaled or split. The other two drawings are as large as their contents.
 - The swept outline leaves out the thigh plate, and errs outward by about 1/600 of its longer side.
@@ -51,7 +56,14 @@
   be printed as 44.9°.
 - A request is refused if it has an unknown field, two equal poses, a coordinate or a size beyond a
   kilometer, a width, diameter or distance under 0.01 mm, a `min_joint_angle` under 0.1° or from 90°
-  up, or a hole as large as `link_width` or `min_hole_distance`.
-- Bars aren't checked against pins, so a bar may hit the other bar's pin.
+  up, or a hole as large as `link_width` or `min_hole_distance`. An optional field may be left out,
+  but can't be null.
+- Of the allowed orders that work, those with the fewest spacers come first, and then the one whose
+  least gap is largest. If orders still tie, they're compared from the bottom up, and the link that's
+  listed first under "Hole distances" wins.
+- Gaps are rounded down to 0.01 mm, both to compare and to print. A gap that's short by at most a
+  millionth of a millimeter isn't counted as short, so touching is allowed however it rounds.
+- Spacers are listed by layer, and then by letter. On the templates they follow the links, each under
+  a caption with its pin and layer. No letter goes on a ring.
 - A run that finds no linkage saves nothing, and leaves any earlier drawings. Each file is replaced
   whole, but a run that's stopped or exits with 3 may leave old and new drawings together.
