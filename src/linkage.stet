@@ -9,11 +9,15 @@ pub table Pivot | letter: Str | before: Pivot | after: Pivot {
   d             | "D"         | :c            | :a
 }
 
-pub table Link | title: Str    | from: Pivot | to: Pivot {
-  thigh        | "Thigh plate" | :a          | :d
-  first_bar    | "Bar"         | :a          | :b
-  shin         | "Shin plate"  | :b          | :c
-  other_bar    | "Bar"         | :d          | :c
+// What a request calls a link. It can't tell the bars apart, since the search decides which is
+// which.
+pub type Kind = thigh | shin | bar
+
+pub table Link | title: Str    | kind: Kind | from: Pivot | to: Pivot {
+  thigh        | "Thigh plate" | :thigh     | :a          | :d
+  first_bar    | "Bar"         | :bar       | :a          | :b
+  shin         | "Shin plate"  | :shin      | :b          | :c
+  other_bar    | "Bar"         | :bar       | :d          | :c
 }
 
 // Each pivot letter is on exactly two links, and no link has one letter at both ends.

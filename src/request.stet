@@ -1,6 +1,7 @@
 // What the engineer asks for, as it's written in a JSON file.
 import json { Json }
 import ./geometry { Point, Pose, distance, point }
+import ./linkage { Kind }
 import ./motion { Poses }
 
 // Within a kilometer, floats are exact to far less than the hundredths that the drawings show.
@@ -46,6 +47,14 @@ fn are_different(poses: [ShinPose; 3]) -> Bool {
   not (is_same_pose(first, second) or is_same_pose(second, third) or is_same_pose(first, third))
 }
 
+// The order that the links have to be stacked in, bottom first.
+type Layers = [Kind; 4]
+  where names_each_link(it), "must have thigh and shin once each, and bar twice"
+
+fn names_each_link(layers: [Kind; 4]) -> Bool {
+  layers.count(kind => kind == :thigh) == 1 and layers.count(kind => kind == :shin) == 1
+}
+
 pub data Request {
   poses: ShinPoses,
   thigh: Plate,
@@ -55,16 +64,25 @@ pub data Request {
   min_hole_distance: Length = 20.0,
   link_width: Length = 16.0,
   hole_diameter: Length = 4.0,
+  spacer_diameter: Length? = none,
+  layers: Layers? = none,
 }
   where hole_diameter < link_width, "hole_diameter must be less than link_width",
-    hole_diameter < min_hole_distance, "hole_diameter must be less than min_hole_distance"
+    hole_diameter < min_hole_distance, "hole_diameter must be less than min_hole_distance",
+    spacer_diameter is not some(diameter) or hole_diameter < diameter <= link_width,
+    "spacer_diameter must be more than hole_diameter, and at most link_width"
 
-Request is Json
+Request is Json { null_is_none = false }
 Region is Json { tag = :member("shape") }
 
 pub fn parse(source: [u8]) -> Request { json.decode_strict<Request>(source) }
 
 pub fn Request.shin_poses(self) -> Poses { [@poses[0].pose(), @poses[1].pose(), @poses[2].pose()] }
+
+// Returns the spacers' diameter, whether or not the request gives one.
+pub fn Request.spacer_width(self) -> F64 {
+  @spacer_diameter else ((@hole_diameter + @link_width) / 2.0)
+}
 
 fn ShinPose.pose(self) -> Pose { Pose(@x, @y, @angle) }
 

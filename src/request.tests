@@ -118,3 +118,51 @@ test "any other max_overshoot is refused by name" {
   expect complaint(`"min_hole_distance": 30`, field + each("null", `"5"`, "true", "1e999"))
     .starts_with(field)
 }
+
+fn knee_with(fields: Str) -> Request { parse(knee_json.replace(`"min_hole_distance": 30`, fields)) }
+
+test "a spacer is halfway between the hole and the link's width, unless the request says otherwise" {
+  expect parse(knee_json).spacer_width() == 10.0
+  expect knee_with(`"link_width": 12, "hole_diameter": 3`).spacer_width() == 7.5
+
+  diameter = each(4.001, 9.0, 16.0)
+  expect knee_with("\"spacer_diameter\": {diameter}").spacer_width() == diameter
+}
+
+test "any other spacer_diameter is refused by name" {
+  field = `"spacer_diameter": `
+  expect complaint(`"min_hole_distance": 30`, field + each("4", "3", "16.001"))
+    == "spacer_diameter must be more than hole_diameter, and at most link_width"
+  expect complaint(`"min_hole_distance": 30`, field + each("0", "null", `"9"`, `"NaN"`, "1e999"))
+    .starts_with(field)
+}
+
+test "layers has each plate once and a bar twice, in any order" {
+  expect parse(knee_json).layers is none
+
+  kinds: [Kind; 4] = [each(Kind.all), each(Kind.all), each(Kind.all), each(Kind.all)]
+  names = kinds[..].map(kind => kind.name)
+  field = "\"layers\": {json.encode(names)}"
+  if names.sorted().join(" ") == "bar bar shin thigh" {
+    expect knee_with(field).layers == kinds
+  } else {
+    expect complaint(`"min_hole_distance": 30`, field)
+      == `"layers": must have thigh and shin once each, and bar twice`
+  }
+}
+
+test "any other layers is refused by name" {
+  value = each(
+    "null",
+    "[]",
+    `"thigh"`,
+    "[0, 1, 2, 2]",
+    `["thigh", "shin", "bar"]`,
+    `["thigh", "shin", "bar", "bar", "bar"]`,
+    `["thigh", "shin", "bar", "Bar"]`,
+    `["thigh", "shin", "bar", null]`,
+    `["thigh", "shin", "bar", {"bar": null}]`,
+    `["thigh", "shin", "bar", {"bar": []}]`,
+  )
+  expect complaint(`"min_hole_distance": 30`, `"layers": ` + value).starts_with(`"layers`)
+}
