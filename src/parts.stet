@@ -5,7 +5,7 @@ import ./geometry {
 import ./linkage { Link, Pivot, Position }
 import ./motion { Motion }
 import ./request { Plate, Request }
-import ./shape { Shape }
+import ./shape { Shape, corner_for }
 
 pub data Hole { pivot: Pivot, center: Point }
 
@@ -172,3 +172,20 @@ pub fn Part.pose_at(self, position: Position) -> Pose {
 }
 
 pub fn Part.shape_at(self, position: Position) -> Shape { @shape.placed(@pose_at(position)) }
+
+// Returns how far a place is from the part's edge, when the part is in this position. It's negative
+// if the part covers the place.
+pub fn Part.clearance(self, position: Position, place: Point) -> F64 {
+  spot = @pose_at(position).locate(place)
+  to_polygon = @shape.polygon_distance(spot)
+
+  // Corners are rounded to micrometers. Where a hole's corner is nearest, measuring from the hole
+  // itself keeps that rounding from turning a touch into an overlap, or settling a tie.
+  for hole in @holes {
+    if distance(corner_for(hole.center), spot) <= to_polygon + 1e-9 {
+      return distance(hole.center, spot) - @shape.margin
+    }
+  }
+
+  to_polygon - @shape.margin
+}

@@ -40,11 +40,14 @@ fn half_hull(points: [Point]) -> List<Point> {
 // Points are whole micrometers, so any real turn gives at least 1e-6. Less is a rounding error.
 fn turns_left(from: Point, via: Point, to: Point) -> Bool { (via - from).cross(to - from) > 5e-7 }
 
+// Returns where a shape puts its corner for this point. Points that nearly coincide would otherwise
+// make an edge whose direction is only rounding error.
+pub fn corner_for(spot: Point) -> Point { spot.map(x => x.round_to(3) + 0.0) }
+
 // Returns the smallest convex shape that leaves `margin` around every point. At least two of the
 // points have to be apart.
 pub fn Shape.around(points: [Point], margin: F64) -> Shape {
-  // Points that nearly coincide would make an edge whose direction is only rounding error.
-  var sorted = points.map(spot => spot.map(x => x.round_to(3) + 0.0))
+  var sorted = points.map(corner_for)
   sorted.sort_by(spot => (spot.x, spot.y))
   sorted.dedup()
   Shape { corners: half_hull(sorted) + half_hull(sorted.reversed()), margin }
