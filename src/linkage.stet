@@ -27,6 +27,8 @@ claim every pivot: Pivot {
 
 claim every link: Link { link.from.letter != link.to.letter }
 
+pub fn Link.has(self, pivot: Pivot) -> Bool { @from == pivot or @to == pivot }
+
 // Returns a name such as "Bar AB".
 pub fn Link.label(self) -> Text { "{@title} {@from.letter}{@to.letter}" }
 

@@ -95,7 +95,7 @@ fn hole_centers(link: Link, motion: Motion) -> (Point, Point) {
   centers
 }
 
-fn part_for(link: Link, motion: Motion, request: Request) -> Part {
+pub fn part_for(link: Link, motion: Motion, request: Request) -> Part {
   proved require can_be_cut(motion)
   claim result.link == link
   claim measures(result.holes[0].center, result.holes[1].center, motion.hole_distance(link))
@@ -118,7 +118,7 @@ fn part_for(link: Link, motion: Motion, request: Request) -> Part {
   }
 }
 
-// Returns the plates and then the bars, which is the order that they're stacked in.
+// Returns the plates and then the bars, which is the order that they're drawn in.
 pub fn parts_of(motion: Motion, request: Request) -> [Part; 4] {
   proved require can_be_cut(motion)
 
