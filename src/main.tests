@@ -302,3 +302,54 @@ test "pairs that only overshoot are reported even if one pin would nearly do" wi
     expect run.exit_code == 1 and run.stderr.contains("would turn the shin too far past the poses")
   })
 }
+
+test "pairs that run into a spacer leave the overshoot line, whose angle still works"
+    with scenarios {
+  limits = `"min_joint_angle": 10, "layers": ["bar", "thigh", "shin", "bar"]`
+  with_request(request_for(backward_poses, 80, limits), () => {
+    message = """
+      no linkage: 2,051 bars fit the regions, but of their pairs
+        1,172,996 put two holes of a link closer than 20 mm
+        922,417 would jam, pass through flat or have to be taken apart
+        1,177 would reach the poses out of order
+        52 would run into a spacer
+        21 would turn the shin too far past the poses (9.0° at best)
+        5,612 would fold a joint flatter than 10°
+      The best of those stays 9.9° from flat. Try other regions, or a finer --grid.
+      """
+    expect run_command("in.json") == refusal(1, message)
+
+    scenarios.write_file(
+      "in.json",
+      request_for(backward_poses, 80, limits + `, "max_overshoot": 9`),
+    )
+    expect run_command("in.json").exit_code == 0
+  })
+}
+
+test "pairs that run into a spacer are reported even if one pin would nearly do" with scenarios {
+  limits = `"min_joint_angle": 10, "link_width": 400`
+  source = request_for([(0, -60, 0), (-11, -46, -12), (1, 2, 3)], 80, limits)
+    .replace(`"x": 1, "y": 2, "angle": 3`, `"x": -11, "y": -46.001, "angle": -12.002`)
+  with_request(source, () => {
+    run = run_command("in.json --grid 12")
+    expect run.exit_code == 1 and run.stderr.contains("would run into a spacer\n")
+    expect not run.stderr.contains("too far past the poses")
+  })
+}
+
+test "a bad spacer_diameter or layers exits with 2" with scenarios {
+  (field, message) = each(
+    (
+      `"spacer_diameter": 4`,
+      "spacer_diameter must be more than hole_diameter, and at most link_width",
+    ),
+    (
+      `"layers": ["thigh", "bar", "bar", "bar"]`,
+      `"layers": must have thigh and shin once each, and bar twice`,
+    ),
+  )
+  with_request(knee_allowing("20, {field}"), () => {
+    expect run_command("in.json") == refusal(2, "in.json: {message}")
+  })
+}

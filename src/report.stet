@@ -73,8 +73,10 @@ fn advice(request: Request) -> Str {
 
 // Says why nothing was found, and what to change.
 pub fn no_linkage(request: Request, tally: Tally) -> Text {
-  // Poses that only nearly share a center may have linkages that a larger `max_overshoot` allows.
-  if tally.overshoots == 0 and shared_center(request.shin_poses()) is some(center) {
+  // Poses that only nearly share a center may have linkages that other limits or layers allow.
+  if tally.unstackable == 0
+      and tally.overshoots == 0
+      and shared_center(request.shin_poses()) is some(center) {
     return "no linkage: the poses all turn about {coordinates(center)}, so one pin there will do"
   }
 
@@ -88,6 +90,7 @@ pub fn no_linkage(request: Request, tally: Tally) -> Text {
     (tally.cramped, "put two holes of a link closer than {request.min_hole_distance} mm"),
     (tally.jams, "would jam, pass through flat or have to be taken apart"),
     (tally.out_of_order, "would reach the poses out of order"),
+    (tally.unstackable, "would run into a spacer"),
     (
       tally.overshoots,
       "would turn the shin too far past the poses ({degrees_past(tally.least_overshoot)} at best)",

@@ -56,6 +56,7 @@ test "a finer grid is suggested just if some region has an area" (thigh: Thins, 
   (tally, reason) = each(
     (Tally { bars: 1 }, "and 1 fit. "),
     (Tally { bars: 2, jams: 1 }, "taken apart\n"),
+    (Tally { bars: 2, unstackable: 1 }, "  1 would run into a spacer\n"),
     (Tally { bars: 2, overshoots: 1, least_overshoot: 2.0 }, "(2.0° at best)\n"),
     (Tally { bars: 2, too_flat: 1, best_too_flat: 5.0 }, "stays 5.0° from flat. "),
   )

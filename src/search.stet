@@ -3,6 +3,7 @@ import ./geometry { circle_center, distance }
 import ./linkage { Bar, Link, Linkage }
 import ./motion { Motion, Poses, Rejection }
 import ./request { Grid, Request }
+import ./stacking { best_stack }
 
 // What became of the candidates. Each is counted under the first fault that's found.
 pub data Tally {
@@ -12,6 +13,7 @@ pub data Tally {
   out_of_order: Int = 0,
   too_flat: Int = 0,
   best_too_flat: F64 = 0.0,  // How far from flat the best of those stays, in degrees.
+  unstackable: Int = 0,
   overshoots: Int = 0,
   least_overshoot: F64 = F64.infinity(),  // How far the best of those turns past the poses.
 }
@@ -98,6 +100,8 @@ fn plain_score(linkage: Linkage, request: Request) -> F64? {
   at_poses = motion.check_poses(linkage, poses, request.min_joint_angle) catch _ { return none }
   stepped = motion.step_through(linkage, poses, request.min_joint_angle) catch _ { return none }
   if not (stepped.overshoot() <= request.max_overshoot) { return none }
+  proof holes_stay_apart(linkage, poses, request.min_hole_distance)
+  if best_stack(stepped, request) is none { return none }
   min(score(at_poses), score(stepped.flattest_angle()))
 }
 
@@ -178,24 +182,33 @@ fn best_pair(bars: [Bar], request: Request) -> Motion {
         continue
       }
 
-      // This comes last, so that the tally counts the pairs that have no other fault.
+      // The tally is only needed until a linkage is found. After that, only a winner is stacked.
       overshoot = candidate.overshoot()
-      if not (overshoot <= request.max_overshoot) {
+      overshoots = not (overshoot <= request.max_overshoot)
+      if overshoots and best is not none { continue }
+      candidate_score = min(score(angle_at_poses), score(candidate.flattest_angle()))
+      if not (candidate_score > best_score) { continue }
+
+      proof holes_stay_apart(linkage, poses, request.min_hole_distance)
+      if best_stack(candidate, request) is none {
+        tally.unstackable += 1
+        continue
+      }
+
+      // This comes last, so that the tally counts the pairs that have no other fault.
+      if overshoots {
         tally.add_overshoot(overshoot)
         continue
       }
 
-      candidate_score = min(score(angle_at_poses), score(candidate.flattest_angle()))
       prove identical(plain_score(linkage, request), candidate_score)
-      if candidate_score > best_score {
-        prove is_sound(candidate, request)
-        prove every rival: Linkage {
-          if beats(rival, candidate, request) { beats(rival, best, request) }
-        }
-
-        best_score = candidate_score
-        best = candidate
+      prove is_sound(candidate, request)
+      prove every rival: Linkage {
+        if beats(rival, candidate, request) { beats(rival, best, request) }
       }
+
+      best_score = candidate_score
+      best = candidate
     }
   }
 

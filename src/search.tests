@@ -1,4 +1,5 @@
 import ./geometry { Pose }
+import ./linkage { Kind }
 import ./request { Box, Circle, Plate, Region, ShinPose }
 import ./samples { Dimensions, knee, parallelogram }
 
@@ -62,11 +63,17 @@ test "each reason for rejecting a candidate is counted" {
   expect tally(Request { ..good, min_hole_distance: 25.1 }) == Tally { bars: 2, cramped: 1 }
   expect tally(rocker_request([70.0, 100.0, 220.0])) == Tally { bars: 2, jams: 1 }
   expect tally(rocker_request([70.0, 140.0, 100.0])) == Tally { bars: 2, out_of_order: 1 }
+  expect tally(Request { ..good, link_width: 70.0 }) == Tally { bars: 2, unstackable: 1 }
   expect tally(Request { ..good, thigh: Plate { regions: [spot(500.0, 0.0)] } }) == Tally {}
 
   flat = tally(Request { ..good, min_joint_angle: 80.0 })
   expect flat == Tally { bars: 2, too_flat: 1, best_too_flat: flat.best_too_flat }
   expect flat.best_too_flat.is_near(best_linkage(good, 2).flattest_angle(), 1e-9)
+}
+
+// stacking.tests has the model of this rule.
+fn can_be_stacked(found: Motion, request: Request) -> Bool {
+  best_stack(found, request) is not none
 }
 
 // Steps every pair of bars, each way round, and takes no shortcut.
@@ -78,7 +85,8 @@ fn plain_best_angle(request: Request, grid: Grid) -> F64? {
     for other_bar in bars {
       linkage = Linkage { first_bar, other_bar }
       stepped = motion.step_through(linkage, poses, request.min_joint_angle) catch _ { continue }
-      if Link.all.all(link => stepped.steps[0].length(link) >= request.min_hole_distance - 1e-6) {
+      if Link.all.all(link => stepped.steps[0].length(link) >= request.min_hole_distance - 1e-6)
+          and can_be_stacked(stepped, request) {
         angles.push(stepped.flattest_angle())
       }
     }
@@ -193,7 +201,8 @@ fn plain_overshoot(found: Motion) -> F64 {
   max(at_poses[0] - angles[0], angles[angles.size - 1] - at_poses[2])
 }
 
-// Returns the motion of each pair of bars that keeps every rule, leaving aside its overshoot.
+// Returns the motion of each pair of bars that keeps every rule, leaving aside its overshoot and
+// its spacers.
 fn otherwise_working(request: Request, grid: Grid) -> List<Motion> {
   poses = request.shin_poses()
   bars = find_bars(request, grid)
@@ -214,6 +223,18 @@ type Shift = Int where -8 <= it <= 8
 type Heading = Int where -360 <= it <= 360
 type Tenths = Int where 1 <= it <= 60
 
+type Layering = Int where 0 <= it < 6
+
+// Each way to give `layers`, but for turning it upside down.
+const layerings: [[Kind; 4]; 6] = [
+  [:thigh, :shin, :bar, :bar],
+  [:shin, :thigh, :bar, :bar],
+  [:thigh, :bar, :shin, :bar],
+  [:shin, :bar, :thigh, :bar],
+  [:thigh, :bar, :bar, :shin],
+  [:bar, :thigh, :shin, :bar],
+]
+
 // A shin that moves far while it hardly turns, so that many of its linkages overshoot. It may bend
 // either way, from any heading, and the second pose's angle may lie outside the other two.
 data Swing {
@@ -222,6 +243,7 @@ data Swing {
   is_mirrored: Bool,
   is_reversed: Bool,
   limit: Tenths,
+  layers: Layering? = none,
 }
 
 fn Swing.request(self) -> Request {
@@ -247,26 +269,34 @@ fn Swing.request(self) -> Request {
     shin: plate,
     min_joint_angle: 1.0,
     max_overshoot: F64(@limit) / 10.0,
+    layers: @layers.map(index => layerings[index]),
   }
 }
 
-test "the search chooses the best linkage that keeps within max_overshoot" (swing: Swing) {
+test "the search chooses the best linkage that keeps within max_overshoot and can be stacked" (
+  swing: Swing,
+) {
   request = swing.request()
-  kept = otherwise_working(request, 6).filter(one => plain_overshoot(one) <= request.max_overshoot)
+  kept = otherwise_working(request, 6)
+    .filter(one => plain_overshoot(one) <= request.max_overshoot and can_be_stacked(one, request))
   found = best_linkage(request, 6) catch _ {
     expect kept.is_empty()
     return
   }
 
-  expect plain_overshoot(found) <= request.max_overshoot
+  expect plain_overshoot(found) <= request.max_overshoot and can_be_stacked(found, request)
   expect kept.all(rival => rival.flattest_angle() <= found.flattest_angle() + 1e-6)
 }
 
-test "the pairs whose only fault is overshoot are counted, and the least is enough" (swing: Swing) {
+test "the pairs that fail on spacers or only on overshoot are counted, and the least is enough" (
+  swing: Swing,
+) {
   request = swing.request()
   _ = best_linkage(request, 6) catch NoLinkage(failure) {
-    overshoots = otherwise_working(request, 6).map(plain_overshoot)
+    motions = otherwise_working(request, 6)
+    overshoots = motions.filter(one => can_be_stacked(one, request)).map(plain_overshoot)
     expect failure.tally.overshoots == overshoots.size
+    expect failure.tally.unstackable == motions.size - overshoots.size
 
     least = overshoots.min() else return
     expect failure.tally.least_overshoot.is_near(least, 1e-9)
@@ -309,4 +339,28 @@ test "the shin's angle is followed through a wide swing, crossed or not" (
   poses = sizes.poses([30.0, F64(second), 150.0], each(false, true)) else return
   stepped = motion.step_through(sizes.linkage(), poses, 0.1) catch _ { return }
   expect stepped.overshoot().is_near(plain_overshoot(stepped), 1e-9)
+}
+
+type Width = Int where 10 <= it <= 40
+
+test "wide links and a given order only pass over linkages that can't be stacked" (
+  width: Width,
+  layers: Layering?,
+) {
+  request = Request {
+    ..knee(),
+    min_hole_distance: 8.0,
+    max_overshoot: 360.0,
+    link_width: F64(width),
+    layers: layers.map(index => layerings[index]),
+  }
+
+  kept = otherwise_working(request, 4).filter(one => can_be_stacked(one, request))
+  expected = kept.min_by(one => -score(one.flattest_angle()))
+  found = best_linkage(request, 4) catch _ {
+    expect expected is none
+    return
+  }
+
+  expect found.linkage == expected?.linkage
 }
