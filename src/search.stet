@@ -3,7 +3,7 @@ import ./geometry { circle_center, distance }
 import ./linkage { Bar, Link, Linkage }
 import ./motion { Motion, Poses, Rejection }
 import ./request { Grid, Request }
-import ./stacking { best_stack }
+import ./stacking { can_be_stacked }
 
 // What became of the candidates. Each is counted under the first fault that's found.
 pub data Tally {
@@ -101,7 +101,7 @@ fn plain_score(linkage: Linkage, request: Request) -> F64? {
   stepped = motion.step_through(linkage, poses, request.min_joint_angle) catch _ { return none }
   if not (stepped.overshoot() <= request.max_overshoot) { return none }
   proof holes_stay_apart(linkage, poses, request.min_hole_distance)
-  if best_stack(stepped, request) is none { return none }
+  if not can_be_stacked(stepped, request) { return none }
   min(score(at_poses), score(stepped.flattest_angle()))
 }
 
@@ -190,7 +190,7 @@ fn best_pair(bars: [Bar], request: Request) -> Motion {
       if not (candidate_score > best_score) { continue }
 
       proof holes_stay_apart(linkage, poses, request.min_hole_distance)
-      if best_stack(candidate, request) is none {
+      if not can_be_stacked(candidate, request) {
         tally.unstackable += 1
         continue
       }

@@ -71,11 +71,6 @@ test "each reason for rejecting a candidate is counted" {
   expect flat.best_too_flat.is_near(best_linkage(good, 2).flattest_angle(), 1e-9)
 }
 
-// stacking.tests has the model of this rule.
-fn can_be_stacked(found: Motion, request: Request) -> Bool {
-  best_stack(found, request) is not none
-}
-
 // Steps every pair of bars, each way round, and takes no shortcut.
 fn plain_best_angle(request: Request, grid: Grid) -> F64? {
   poses = request.shin_poses()

@@ -1,6 +1,6 @@
 // Finds the order to stack the links in, so that no pin's spacer runs into anything.
 import ./geometry { distance }
-import ./linkage { Link, Pivot }
+import ./linkage { Link, Pivot, Position }
 import ./motion { Motion }
 import ./parts { Part, can_be_cut, part_for }
 import ./request { Request }
@@ -26,8 +26,6 @@ pub fn Spacer.rounded_gap(self) -> F64 { ((@gap + tolerance) * 100.0).floor() / 
 fn Stack.least_gap(self) -> F64 {
   @spacers.map(spacer => spacer.rounded_gap()).min() else panic("every order needs spacers")
 }
-
-fn Stack.works(self) -> Bool { @spacers.all(spacer => spacer.gap >= -tolerance) }
 
 fn list_orders() -> List<Order> {
   var orders = List<Order>()
@@ -58,42 +56,62 @@ fn runs_through(pin: Pivot, layer: Layer, order: Order) -> Bool {
   order[..layer - 1].any(link => link.has(pin)) and order[layer..].any(link => link.has(pin))
 }
 
-// Returns the least gap between a part and a spacer on this pin.
-fn gap_to_part(pin: Pivot, part: Part, motion: Motion, diameter: F64) -> F64 {
-  gaps = motion.steps.map(step => part.clearance(step, step.at(pin)) - diameter / 2.0)
-  gaps.min() else panic("a motion has steps")
+// Returns the pins that have a spacer in this layer.
+fn pins_through(layer: Layer, order: Order) -> List<Pivot> {
+  Pivot.all.filter(pin => runs_through(pin, layer, order))
 }
 
-// Returns the least gap between the spacers on two pins.
-fn gap_between(pin: Pivot, other: Pivot, motion: Motion, diameter: F64) -> F64 {
-  gaps = motion.steps.map(step => distance(step.at(pin), step.at(other)) - diameter)
-  gaps.min() else panic("a motion has steps")
+// Returns how far a pin's spacer is, at one step, from the part and the other spacers in its layer.
+fn gap_at(step: Position, pin: Pivot, part: Part, pins: [Pivot], diameter: F64) -> F64 {
+  var gap = part.clearance(step, step.at(pin)) - diameter / 2.0
+  for other in pins {
+    if other != pin {
+      gap = min(gap, distance(step.at(pin), step.at(other)) - diameter)
+    }
+  }
+
+  gap
 }
 
-// Returns `gap_to_part` for each link and pin, since many orders need the same ones. A link's own
-// pins have no spacer in its layer.
-fn gaps_to_links(motion: Motion, request: Request) -> List<List<F64?>> {
+// Returns the parts in the order of `Link.all`.
+fn parts_by_link(motion: Motion, request: Request) -> List<Part> {
   proved require can_be_cut(motion)
 
-  Link.all.map(link => {
-    part = part_for(link, motion, request)
-    Pivot.all.map(pin => {
-      if link.has(pin) { none } else { gap_to_part(pin, part, motion, request.spacer_width()) }
-    })
-  })
+  Link.all.map(link => part_for(link, motion, request))
 }
 
-fn stack_in(order: Order, to_links: [List<F64?>], motion: Motion, diameter: F64) -> Stack {
+fn works(order: Order, by_link: [Part], motion: Motion, diameter: F64) -> Bool {
+  for layer in 1..5 {
+    part = by_link[Int(order[layer - 1])]
+    pins = pins_through(layer, order)
+    for pin in pins {
+      if not motion.steps.all(step => gap_at(step, pin, part, pins, diameter) >= -tolerance) {
+        return false
+      }
+    }
+  }
+
+  true
+}
+
+// Whether any allowed order works. It measures no more than it has to, since the search may ask
+// this of a million linkages.
+pub fn can_be_stacked(motion: Motion, request: Request) -> Bool {
+  proved require can_be_cut(motion)
+
+  by_link = parts_by_link(motion, request)
+  diameter = request.spacer_width()
+  all_orders.any(order => is_allowed(order, request) and works(order, by_link, motion, diameter))
+}
+
+fn stack_in(order: Order, by_link: [Part], motion: Motion, diameter: F64) -> Stack {
   var spacers = List<Spacer>()
   for layer in 1..5 {
-    pins = Pivot.all.filter(pin => runs_through(pin, layer, order))
+    part = by_link[Int(order[layer - 1])]
+    pins = pins_through(layer, order)
     for pin in pins {
-      var gap = to_links[Int(order[layer - 1])][Int(pin)] else panic("a pin is on just two links")
-      for other in pins {
-        if other != pin { gap = min(gap, gap_between(pin, other, motion, diameter)) }
-      }
-
-      spacers.push(Spacer { pin, layer, gap })
+      gaps = motion.steps.map(step => gap_at(step, pin, part, pins, diameter))
+      spacers.push(Spacer { pin, layer, gap: gaps.min() else panic("a motion has steps") })
     }
   }
 
@@ -105,10 +123,10 @@ fn stack_in(order: Order, to_links: [List<F64?>], motion: Motion, diameter: F64)
 pub fn best_stack(motion: Motion, request: Request) -> Stack? {
   proved require can_be_cut(motion)
 
-  to_links = gaps_to_links(motion, request)
+  by_link = parts_by_link(motion, request)
+  diameter = request.spacer_width()
   all_orders
-    .filter(order => is_allowed(order, request))
-    .map(order => stack_in(order, to_links, motion, request.spacer_width()))
-    .filter(stack => stack.works())
+    .filter(order => is_allowed(order, request) and works(order, by_link, motion, diameter))
+    .map(order => stack_in(order, by_link, motion, diameter))
     .min_by(stack => (stack.spacers.size, -stack.least_gap()))
 }

@@ -1,5 +1,5 @@
 import ./geometry { Point }
-import ./linkage { Kind, Position }
+import ./linkage { Kind }
 import ./request { Plate }
 import ./samples { Dimensions, knee, parallelogram }
 
@@ -177,5 +177,7 @@ test "the order and its gaps are those that the ticket's rules give" (
     request.layers = [first.kind, second.kind, third.kind, fourth.kind]
   }
 
-  expect described(best_stack(checked, request)) == described(plain_best_stack(checked, request))
+  expected = plain_best_stack(checked, request)
+  expect described(best_stack(checked, request)) == described(expected)
+  expect can_be_stacked(checked, request) == (expected is not none)
 }
