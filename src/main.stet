@@ -8,6 +8,7 @@ import ./parts
 import ./report
 import ./request { Grid, Request }
 import ./search { NoLinkage }
+import ./stacking
 import ./templates
 
 // Designs a four-bar linkage that carries a shin plate through three poses.
@@ -43,11 +44,13 @@ fn run(options: Options) {
     fail Failure.no_linkage(report.no_linkage(wanted, failure.tally))
   }
 
+  stack = stacking.best_stack(motion, wanted) else panic("the chosen linkage can be stacked")
   if options.out is some(folder) {
     save_drawings(folder.path(), motion, wanted) catch e { fail Failure.write_failed("{e}") }
   }
 
-  io.write_stdout(report.summary(motion)) catch e { fail Failure.write_failed("{e}") }
+  printout = report.summary(motion) + report.stacking_order(stack)
+  io.write_stdout(printout) catch e { fail Failure.write_failed("{e}") }
 }
 
 fn report_error(exit_code: u8, message: Str) -> u8 {

@@ -24,6 +24,14 @@ const knee_summary = """
     C  on the shin at (30.00, 40.00)       at least 31.5° from flat
     D  on the thigh at (-2.04, 32.10)      at least 29.4° from flat
   It reaches the three poses in order. Over 51 checked steps, its flattest joint is 29.4° from flat.
+  Layers, from the bottom
+    1  Bar AB
+    2  Thigh plate AD
+    3  Shin plate BC
+    4  Bar DC
+  Spacers, 10.00 mm across
+    on pin B in layer 2, 15.52 mm clear
+    on pin D in layer 3, 25.92 mm clear
 
   """
 
@@ -105,7 +113,8 @@ test "a damaged request neither hangs nor crashes the search" (position: u16, ne
       return report.no_linkage(wanted, failure.tally)
     }
 
-    report.summary(motion)
+    stack = stacking.best_stack(motion, wanted) else panic("it was chosen")
+    report.summary(motion) + report.stacking_order(stack)
   })
 }
 
@@ -176,6 +185,14 @@ test "a rerun at the least overshoot finds a linkage, and says how far it turns"
       D  on the thigh at (-20.00, -80.00)    at least 11.6° from flat
     It reaches the three poses in order. Over 92 checked steps, its flattest joint is 10.5° from flat.
     The shin turns up to 7.6° past the poses.
+    Layers, from the bottom
+      1  Thigh plate AD
+      2  Bar AB
+      3  Bar DC
+      4  Shin plate BC
+    Spacers, 10.00 mm across
+      on pin D in layer 2, 46.18 mm clear
+      on pin B in layer 3, 47.53 mm clear
 
     """
   source = request_for(backward_poses, 80, `"min_joint_angle": 10, "max_overshoot": 7.6`)
@@ -198,6 +215,14 @@ test "if any overshoot is allowed, the flattest joint alone decides" with scenar
       D  on the thigh at (-28.00, -80.00)    at least 11.9° from flat
     It reaches the three poses in order. Over 90 checked steps, its flattest joint is 11.6° from flat.
     The shin turns up to 9.1° past the poses.
+    Layers, from the bottom
+      1  Thigh plate AD
+      2  Bar AB
+      3  Bar DC
+      4  Shin plate BC
+    Spacers, 10.00 mm across
+      on pin D in layer 2, 31.26 mm clear
+      on pin B in layer 3, 31.72 mm clear
 
     """
   source = request_for(backward_poses, 80, `"min_joint_angle": 10, "max_overshoot": 360`)
@@ -220,6 +245,14 @@ test "the best linkage within the default overshoot is chosen" with scenarios {
       D  on the thigh at (-26.67, -80.00)    at least 12.3° from flat
     It reaches the three poses in order. Over 98 checked steps, its flattest joint is 6.0° from flat.
     The shin turns up to 0.5° past the poses.
+    Layers, from the bottom
+      1  Thigh plate AD
+      2  Bar DC
+      3  Shin plate BC
+      4  Bar AB
+    Spacers, 10.00 mm across
+      on pin A in layer 2, 5.98 mm clear
+      on pin A in layer 3, 11.71 mm clear
 
     """
   source = request_for([(0, -60, 0), (-25, -33, -6), (-50, -41, -33)], 80, `"min_joint_angle": 5`)
@@ -242,6 +275,14 @@ test "the second pose's angle may be the greatest, across 360°" with scenarios 
       D  on the thigh at (-61.13, -65.23)    at least 31.0° from flat
     It reaches the three poses in order. Over 118 checked steps, its flattest joint is 8.3° from flat.
     The shin turns up to 0.5° past the poses.
+    Layers, from the bottom
+      1  Shin plate BC
+      2  Bar AB
+      3  Thigh plate AD
+      4  Bar DC
+    Spacers, 10.00 mm across
+      on pin C in layer 2, 19.15 mm clear
+      on pin C in layer 3, 44.03 mm clear
 
     """
   source = request_for([(0, -60, 360), (-30, -50, 3), (-39, -26, 331)], 80, `"min_joint_angle": 5`)
@@ -250,7 +291,7 @@ test "the second pose's angle may be the greatest, across 360°" with scenarios 
   })
 }
 
-test "the example keeps within the poses' angles, so nothing is added" with scenarios {
+test "the example keeps within the poses' angles, so no overshoot is mentioned" with scenarios {
   summary = """
     Hole distances
       Thigh plate AD    30.14 mm
@@ -263,6 +304,14 @@ test "the example keeps within the poses' angles, so nothing is added" with scen
       C  on the shin at (30.00, 38.50)       at least 38.2° from flat
       D  on the thigh at (-0.36, 29.77)      at least 35.0° from flat
     It reaches the three poses in order. Over 53 checked steps, its flattest joint is 35.0° from flat.
+    Layers, from the bottom
+      1  Bar AB
+      2  Thigh plate AD
+      3  Shin plate BC
+      4  Bar DC
+    Spacers, 10.00 mm across
+      on pin B in layer 2, 18.38 mm clear
+      on pin D in layer 3, 27.41 mm clear
 
     """
 
@@ -351,5 +400,170 @@ test "a bad spacer_diameter or layers exits with 2" with scenarios {
   )
   with_request(knee_allowing("20, {field}"), () => {
     expect run_command("in.json") == refusal(2, "in.json: {message}")
+  })
+}
+
+// A knee whose best linkage can't be stacked with the usual spacers. `fields` are added to it.
+fn tight_knee(fields: Str) -> Text {
+  poses = `{"x": 0, "y": 0, "angle": 0}, {"x": -14, "y": 0, "angle": -70}, `
+    + `{"x": -21, "y": -1, "angle": -120}`
+  thigh = `{"regions": [{"shape": "box", "x": [-30, 50], "y": [-15, 45]}], "covers": [[0, 120]]}`
+  shin = `{"regions": [{"shape": "box", "x": [-30, 30], "y": [-68, 12]}], "covers": [[0, -120]]}`
+  "\{\"poses\": [{poses}], \"thigh\": {thigh}, \"shin\": {shin}, \"min_joint_angle\": 10{fields}}"
+}
+
+test "a flatter linkage is chosen if the best one can't be stacked" with scenarios {
+  summary = """
+    Hole distances
+      Thigh plate AD    20.05 mm
+      Bar AB            40.09 mm
+      Shin plate BC     20.39 mm
+      Bar DC            39.70 mm
+    Pivots
+      A  on the thigh at (-25.67, 20.53)     at least 40.4° from flat
+      B  on the shin at (13.50, 12.00)       at least 27.2° from flat
+      C  on the shin at (6.26, -7.06)        at least 41.8° from flat
+      D  on the thigh at (-8.00, 30.00)      at least 27.7° from flat
+    It reaches the three poses in order. Over 68 checked steps, its flattest joint is 27.2° from flat.
+    Layers, from the bottom
+      1  Thigh plate AD
+      2  Bar AB
+      3  Shin plate BC
+      4  Bar DC
+    Spacers, 10.00 mm across
+      on pin D in layer 2, 0.01 mm clear
+      on pin D in layer 3, 14.73 mm clear
+
+    """
+  source = tight_knee("")
+  with_request(source, () => {
+    expect run_command("in.json") == CommandResult { stdout: summary }
+  })
+}
+
+test "smaller spacers let a better linkage be stacked" with scenarios {
+  summary = """
+    Hole distances
+      Thigh plate AD    20.62 mm
+      Bar AB            38.73 mm
+      Shin plate BC     20.06 mm
+      Bar DC            39.18 mm
+    Pivots
+      A  on the thigh at (-27.18, 20.94)     at least 34.8° from flat
+      B  on the shin at (10.50, 12.00)       at least 32.6° from flat
+      C  on the shin at (6.90, -7.73)        at least 32.6° from flat
+      D  on the thigh at (-8.00, 28.50)      at least 32.2° from flat
+    It reaches the three poses in order. Over 62 checked steps, its flattest joint is 32.2° from flat.
+    Layers, from the bottom
+      1  Thigh plate AD
+      2  Bar AB
+      3  Shin plate BC
+      4  Bar DC
+    Spacers, 5.00 mm across
+      on pin D in layer 2, 1.28 mm clear
+      on pin D in layer 3, 14.28 mm clear
+
+    """
+  source = tight_knee(`, "spacer_diameter": 5`)
+  with_request(source, () => {
+    expect run_command("in.json") == CommandResult { stdout: summary }
+  })
+}
+
+test "the links are stacked in the order that's asked for, though it takes four spacers"
+    with scenarios {
+  summary = """
+    Hole distances
+      Thigh plate AD    30.14 mm
+      Bar AB            58.70 mm
+      Shin plate BC     30.27 mm
+      Bar DC            59.59 mm
+    Pivots
+      A  on the thigh at (-24.60, 11.86)     at least 39.7° from flat
+      B  on the shin at (34.00, 68.50)       at least 36.8° from flat
+      C  on the shin at (30.00, 38.50)       at least 38.2° from flat
+      D  on the thigh at (-0.36, 29.77)      at least 35.0° from flat
+    It reaches the three poses in order. Over 53 checked steps, its flattest joint is 35.0° from flat.
+    Layers, from the bottom
+      1  Thigh plate AD
+      2  Shin plate BC
+      3  Bar AB
+      4  Bar DC
+    Spacers, 10.00 mm across
+      on pin A in layer 2, 5.15 mm clear
+      on pin D in layer 2, 20.13 mm clear
+      on pin C in layer 3, 5.13 mm clear
+      on pin D in layer 3, 6.26 mm clear
+
+    """
+  source = knee_allowing(`20, "layers": ["thigh", "shin", "bar", "bar"]`)
+  with_request(source, () => {
+    expect run_command("in.json") == CommandResult { stdout: summary }
+  })
+}
+
+test "the spacers follow the link's width and the hole, and either bar may go first"
+    with scenarios {
+  summary = """
+    Hole distances
+      Thigh plate AD    20.44 mm
+      Bar AB            39.35 mm
+      Shin plate BC     20.88 mm
+      Bar DC            38.35 mm
+    Pivots
+      A  on the thigh at (-26.37, 20.72)     at least 33.6° from flat
+      B  on the shin at (12.00, 12.00)       at least 28.9° from flat
+      C  on the shin at (6.00, -8.00)        at least 36.9° from flat
+      D  on the thigh at (-7.26, 27.99)      at least 31.0° from flat
+    It reaches the three poses in order. Over 65 checked steps, its flattest joint is 28.9° from flat.
+    Layers, from the bottom
+      1  Shin plate BC
+      2  Bar DC
+      3  Bar AB
+      4  Thigh plate AD
+    Spacers, 7.50 mm across
+      on pin B in layer 2, 2.79 mm clear
+      on pin D in layer 3, 1.56 mm clear
+
+    """
+  source =
+    tight_knee(`, "link_width": 12, "hole_diameter": 3, "layers": ["shin", "bar", "bar", "thigh"]`)
+  with_request(source, () => {
+    expect run_command("in.json --grid 20") == CommandResult { stdout: summary }
+  })
+}
+
+test "two spacers in one layer have to clear each other" with scenarios {
+  summary = """
+    Hole distances
+      Thigh plate AD    13.96 mm
+      Bar AB            65.92 mm
+      Shin plate BC     15.00 mm
+      Bar DC            66.65 mm
+    Pivots
+      A  on the thigh at (-22.25, 21.69)     at least 49.8° from flat
+      B  on the shin at (40.00, 60.00)       at least 60.1° from flat
+      C  on the shin at (40.00, 45.00)       at least 48.9° from flat
+      D  on the thigh at (-10.24, 28.79)     at least 55.6° from flat
+    It reaches the three poses in order. Over 53 checked steps, its flattest joint is 48.9° from flat.
+    Layers, from the bottom
+      1  Thigh plate AD
+      2  Shin plate BC
+      3  Bar DC
+      4  Bar AB
+    Spacers, 10.00 mm across
+      on pin A in layer 2, 3.95 mm clear
+      on pin D in layer 2, 3.95 mm clear
+      on pin A in layer 3, 1.51 mm clear
+      on pin B in layer 3, 1.30 mm clear
+
+    """
+  source = knee_json.replace(
+    `"min_hole_distance": 30`,
+    `"min_hole_distance": 8, "link_width": 10, "spacer_diameter": 10, `
+      + `"layers": ["thigh", "shin", "bar", "bar"]`,
+  )
+  with_request(source, () => {
+    expect run_command("in.json --grid 12") == CommandResult { stdout: summary }
   })
 }

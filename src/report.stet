@@ -4,6 +4,7 @@ import ./linkage { Link, Pivot }
 import ./motion { Motion, Poses }
 import ./request { Request }
 import ./search { Tally }
+import ./stacking { Stack }
 
 // Every length is given to a hundredth of a millimeter.
 pub fn millimeters(length: F64) -> Text { (length.round_to(2) + 0.0).to_fixed(2) }
@@ -51,6 +52,19 @@ pub fn summary(motion: Motion) -> Text {
   overshoot = motion.overshoot()
   if overshoot > 0.1 {
     text.add("The shin turns up to {degrees_past(overshoot)} past the poses.\n")
+  }
+
+  text
+}
+
+// Says how to stack the links. It follows the summary.
+pub fn stacking_order(stack: Stack) -> Text {
+  var text = "Layers, from the bottom\n"
+  for index, link in stack.order { text.add("  {index + 1}  {link.label()}\n") }
+
+  text.add("Spacers, {millimeters(stack.spacer_diameter)} mm across\n")
+  for spacer in stack.spacers {
+    text.add("  {spacer.place()}, {millimeters(spacer.rounded_gap())} mm clear\n")
   }
 
   text

@@ -20,6 +20,8 @@ pub data Spacer { pin: Pivot, layer: Layer, gap: F64 }
 // The spacers are listed by layer, and then by letter.
 pub data Stack { order: Order, spacer_diameter: F64, spacers: List<Spacer> }
 
+pub fn Spacer.place(self) -> Text { "on pin {@pin.letter} in layer {@layer}" }
+
 // Rounds down to 0.01 mm, so that a spacer never sounds clearer than it is.
 pub fn Spacer.rounded_gap(self) -> F64 { ((@gap + tolerance) * 100.0).floor() / 100.0 }
 
