@@ -8,7 +8,7 @@ import ./parts
 import ./report
 import ./request { Grid, Request }
 import ./search { NoLinkage }
-import ./stacking
+import ./stacking { Stack }
 import ./templates
 
 // Designs a four-bar linkage that carries a shin plate through three poses.
@@ -28,12 +28,12 @@ fn read_request(file: cli.File) -> Request {
   request.parse(source) catch e { fail Failure.bad_input("{file.text()}: {e}") }
 }
 
-fn save_drawings(folder: Path, motion: Motion, wanted: Request) {
+fn save_drawings(folder: Path, motion: Motion, stack: Stack, wanted: Request) {
   proved require parts.can_be_cut(motion)
 
   pieces = parts.parts_of(motion, wanted)
   io.make_folders(folder)
-  io.save("{folder}/templates.svg", templates.draw(pieces, wanted.hole_diameter))
+  io.save("{folder}/templates.svg", templates.draw(pieces, stack, wanted.hole_diameter))
   io.save("{folder}/poses.svg", overlay.draw_poses(motion, pieces, wanted))
   io.save("{folder}/sweep.svg", overlay.draw_sweep(motion, pieces, wanted))
 }
@@ -46,7 +46,7 @@ fn run(options: Options) {
 
   stack = stacking.best_stack(motion, wanted) else panic("the chosen linkage can be stacked")
   if options.out is some(folder) {
-    save_drawings(folder.path(), motion, wanted) catch e { fail Failure.write_failed("{e}") }
+    save_drawings(folder.path(), motion, stack, wanted) catch e { fail Failure.write_failed("{e}") }
   }
 
   printout = report.summary(motion) + report.stacking_order(stack)

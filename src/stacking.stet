@@ -25,6 +25,10 @@ pub fn Spacer.place(self) -> Text { "on pin {@pin.letter} in layer {@layer}" }
 // Rounds down to 0.01 mm, so that a spacer never sounds clearer than it is.
 pub fn Spacer.rounded_gap(self) -> F64 { ((@gap + tolerance) * 100.0).floor() / 100.0 }
 
+pub fn Stack.layer_of(self, link: Link) -> Layer {
+  1 + (@order.find(link) else panic("an order has every link"))
+}
+
 fn Stack.least_gap(self) -> F64 {
   @spacers.map(spacer => spacer.rounded_gap()).min() else panic("every order needs spacers")
 }

@@ -1,4 +1,4 @@
-// Draws the four links full size on one sheet, to be cut out.
+// Draws the four links and their spacers full size on one sheet, to be cut out.
 import markup
 import ./geometry { Point, distance, has_direction, is_short, is_within, point, toward }
 import ./linkage { Pivot }
@@ -7,9 +7,11 @@ import ./report { coordinates, millimeters }
 import ./request { Length }
 import ./shape { Bounds }
 import ./sheet { Heading }
+import ./stacking { Layer, Spacer, Stack }
 import ./svg { Font, Pen, ink, pencil }
 
 const gap = 8.0
+const cutting_pen = Pen { ..ink, width: 0.35 }
 const caption_font = Font { size: 3.0 }
 const letter_font = Font { size: 3.8, anchor: :middle, is_bold: true }
 const distance_font = Font { size: 2.8, anchor: :middle }
@@ -30,8 +32,8 @@ fn hole_distance(part: Part) -> Text {
   "{millimeters(distance(part.holes[0].center, part.holes[1].center))} mm"
 }
 
-fn caption(part: Part) -> List<Text> {
-  var lines: List<Text> = ["{part.link.label()}: {hole_distance(part)}"]
+fn caption(part: Part, layer: Layer) -> List<Text> {
+  var lines: List<Text> = ["{part.link.label()}: {hole_distance(part)}", "in layer {layer}"]
   if part.is_plate {
     for hole in part.holes {
       lines.push("{hole.pivot.letter} at {coordinates(hole.center)}")
@@ -41,12 +43,34 @@ fn caption(part: Part) -> List<Text> {
   lines
 }
 
-// Returns the space that a part and its caption take on the sheet.
-fn footprint(part: Part) -> Point {
-  lines = caption(part)
-  var size = part.shape.bounds().size() + point(0.0, caption_line_height * F64(lines.size) + 1.0)
+fn spacer_caption(spacer: Spacer) -> List<Text> { ["Spacer {spacer.place()}"] }
+
+// A spacer is drawn around the origin.
+fn spacer_bounds(diameter: F64) -> Bounds { Bounds.of([point(0.0, 0.0)]).grown(diameter / 2.0) }
+
+// Returns the space that a piece and the lines of its caption take on the sheet.
+fn footprint(bounds: Bounds, lines: [Text]) -> Point {
+  var size = bounds.size() + point(0.0, caption_line_height * F64(lines.size) + 1.0)
   for line in lines { size.x = max(size.x, caption_font.width_of(line)) }
   size
+}
+
+// Puts a piece's drawing under its caption, in the footprint whose top left corner is given.
+fn captioned(
+  name: Str,
+  take drawn: List<Html>,
+  bounds: Bounds,
+  lines: [Text],
+  top_left: Point,
+) -> Html {
+  corner = point(bounds.low.x, bounds.low.y + footprint(bounds, lines).y)
+  for index, line in lines {
+    drawn.push(
+      svg.text(corner - point(0.0, caption_line_height * (F64(index) + 0.4)), line, caption_font)
+    )
+  }
+
+  svg.group(name, top_left - corner, drawn)
 }
 
 // Marks a plate's origin and the directions of its x and y.
@@ -138,8 +162,7 @@ fn markings(part: Part, hole_radius: HoleRadius) -> List<Html> {
   marks
 }
 
-// Draws a part under its caption, in the footprint whose top left corner is given.
-fn draw_part(part: Part, hole_radius: HoleRadius, top_left: Point) -> Html {
+fn draw_part(part: Part, layer: Layer, hole_radius: HoleRadius, top_left: Point) -> Html {
   // A pivot's letter is only ever written beside that pivot's hole.
   claim before svg.text(spot, words, _) {
     every pivot: Pivot {
@@ -157,17 +180,20 @@ fn draw_part(part: Part, hole_radius: HoleRadius, top_left: Point) -> Html {
     svg.circle(hole.center, hole_radius, _) called and svg.text(_, hole.pivot.letter, _) called
   }
 
-  bounds = part.shape.bounds()
-  corner = point(bounds.low.x, bounds.low.y + footprint(part).y)
-  var drawn: List<Html> = [svg.outline(part.shape, Pen { ..ink, width: 0.35 })]
+  var drawn: List<Html> = [svg.outline(part.shape, cutting_pen)]
   drawn.extend(markings(part, hole_radius))
-  for index, line in caption(part) {
-    drawn.push(
-      svg.text(corner - point(0.0, caption_line_height * (F64(index) + 0.4)), line, caption_font)
-    )
-  }
+  captioned("link", drawn, part.shape.bounds(), caption(part, layer), top_left)
+}
 
-  svg.group("link", top_left - corner, drawn)
+// The ring gets no letter, since each pivot letter is on just two pieces.
+fn draw_spacer(spacer: Spacer, diameter: F64, hole_radius: HoleRadius, top_left: Point) -> Html {
+  center = point(0.0, 0.0)
+  ring: List<Html> = [
+    svg.circle(center, diameter / 2.0, cutting_pen),
+    svg.circle(center, hole_radius, ink),
+    svg.cross(center, hole_radius, pencil),
+  ]
+  captioned("spacer", ring, spacer_bounds(diameter), spacer_caption(spacer), top_left)
 }
 
 // Where each footprint's top left corner goes, and the size of them all together.
@@ -222,20 +248,29 @@ fn heading(paper: Str, hole_diameter: F64) -> Heading {
     title: "Link templates ({paper})",
     notes: [
       "Cut the outlines, punch {hole_diameter} mm holes, and pin like letters together, face up.",
+      "Stack the links and the spacers by layer, with layer 1 at the bottom.",
       "The links can close in two ways, so match pose 1 in poses.svg.",
     ],
   }
 }
 
-pub fn draw(parts: [Part], hole_diameter: Length) -> Text {
+pub fn draw(parts: [Part], stack: Stack, hole_diameter: Length) -> Text {
   heading_size = heading(Paper.a4.title, hole_diameter).size()
-  page = choose_page(parts.map(footprint), heading_size)
+  diameter = stack.spacer_diameter
+  footprints = parts.map(
+    part => footprint(part.shape.bounds(), caption(part, stack.layer_of(part.link)))
+  ) + stack.spacers.map(spacer => footprint(spacer_bounds(diameter), spacer_caption(spacer)))
+  page = choose_page(footprints, heading_size)
   top = heading(page.title, hole_diameter)
   top_left = point(sheet.margin, -sheet.margin)
   var drawn: List<Html> = [top.draw(top_left)]
+  corners = page.layout.corners.map(corner => top_left - point(0.0, heading_size.y) + corner)
   for index, part in parts {
-    corner = top_left - point(0.0, heading_size.y) + page.layout.corners[index]
-    drawn.push(draw_part(part, hole_diameter / 2.0, corner))
+    drawn.push(draw_part(part, stack.layer_of(part.link), hole_diameter / 2.0, corners[index]))
+  }
+
+  for index, spacer in stack.spacers {
+    drawn.push(draw_spacer(spacer, diameter, hole_diameter / 2.0, corners[parts.size + index]))
   }
 
   svg.document(

@@ -5,8 +5,10 @@ import ./request { Plate, Request }
 import ./samples { knee }
 import ./search
 
-fn knee_sheet() -> Text {
-  draw(parts.parts_of(search.best_linkage(knee(), 8), knee()), 4.0)
+fn knee_sheet(request: Request = knee()) -> Text {
+  found = search.best_linkage(request, 8)
+  stack = stacking.best_stack(found, request) else panic("it was chosen")
+  draw(parts.parts_of(found, request), stack, 4.0)
 }
 
 test "the example fits on A4, with each distance in a caption and on its part" {
@@ -23,6 +25,34 @@ test "each pivot letter is written on exactly two links" {
   expect links.map(link => link.count(">{letter}<")).sorted() == [0, 0, 1, 1]
 }
 
+// Returns the text of each group of one kind. The spacers come after the links.
+fn groups(file: Str, name: Str) -> List<Text> {
+  file.split_text("<g class=\"{name}\"")
+    .list()[1..]
+    .map(rest => "{rest.cut_text(`<g class="spacer"`).0}")
+}
+
+test "each link's caption gives its layer, and the instructions say to stack by layer" {
+  file = knee_sheet()
+  expect file.contains("Stack the links and the spacers by layer, with layer 1 at the bottom.")
+  for (name, layer) in [("AB", 1), ("AD", 2), ("BC", 3), ("DC", 4)] {
+    [link] = groups(file, "link").filter(link => link.contains("{name}: ")) else panic("not once")
+    expect link.count("layer") == 1 and link.contains(">in layer {layer}<")
+  }
+}
+
+test "each spacer is a full-size ring, with only its caption for text" {
+  request = Request { ..knee(), spacer_diameter: 7.0, layers: [:thigh, :shin, :bar, :bar] }
+  spacers = groups(knee_sheet(request), "spacer")
+  expect spacers.size == 4
+  for i, (pin, layer) in [("A", 2), ("D", 2), ("C", 3), ("D", 3)] {
+    expect spacers[i].count("<text") == 1 and spacers[i].count("<circle") == 2
+    expect written_at(spacers[i], "Spacer on pin {pin} in layer {layer}").y > 3.5 + 1.5
+    expect spacers[i].contains(`cx="0" cy="0" r="3.5"`)
+      and spacers[i].contains(`cx="0" cy="0" r="2"`)
+  }
+}
+
 test "the paper grows with the parts" {
   titles = [186.0, 187.0, 274.0, 397.0, 571.0, 818.0].map(width => {
     choose_page([point(width, 100.0)], point(170.0, 25.0)).title
@@ -33,7 +63,10 @@ test "the paper grows with the parts" {
 
 type Side = Int where 1 <= it <= 1500
 
-test "parts never overlap or leave the page" (sides: [(Side, Side); 4]) {
+// There are four links, and up to four spacers.
+type Sides = List<(Side, Side)> where 4 <= it.size <= 8
+
+test "parts never overlap or leave the page" (sides: Sides) {
   sizes = sides.map(((x, y)) => point(F64(x), F64(y)))
   page = choose_page(sizes, point(170.0, 25.0))
   for i, corner in page.layout.corners {
@@ -70,7 +103,7 @@ fn written_at(drawing: Str, words: Str) -> Point {
 test "a letter is beside its own hole, and stays on the link when that's cut out" {
   request = Request { ..knee(), link_width: each(4.5, 8.0, 13.0, 13.3, 16.0, 40.0) }
   for part in parts.parts_of(search.best_linkage(request, each(8, 9)), request) {
-    drawing = draw_part(part, 2.0, point(0.0, 0.0)).text()
+    drawing = draw_part(part, 1, 2.0, point(0.0, 0.0)).text()
     for hole in part.holes {
       spot = written_at(drawing, hole.pivot.letter)
 
@@ -109,7 +142,7 @@ test "the example keeps its letters with 12 mm holes, or on narrow and short lin
     Request { ..knee(), link_width: 8.0, min_hole_distance: 10.0 },
   )
   for part in parts.parts_of(search.best_linkage(request, 40), request) {
-    drawing = draw_part(part, request.hole_diameter / 2.0, point(0.0, 0.0)).text()
+    drawing = draw_part(part, 1, request.hole_diameter / 2.0, point(0.0, 0.0)).text()
     for hole in part.holes {
       expect part.shape.polygon_distance(written_at(drawing, hole.pivot.letter)) < part.shape.margin
     }
@@ -119,7 +152,7 @@ test "the example keeps its letters with 12 mm holes, or on narrow and short lin
 test "the example's bars keep their hole distances when they're narrow" {
   request = Request { ..knee(), link_width: each(5.0, 8.0) }
   bar = parts.parts_of(search.best_linkage(request, 8), request)[2]
-  drawing = draw_part(bar, 2.0, point(0.0, 0.0)).text()
+  drawing = draw_part(bar, 1, 2.0, point(0.0, 0.0)).text()
 
   // The digits reach 1 mm above their middle.
   expect written_at(drawing, "54.95 mm").y + 1.0 < bar.shape.margin
@@ -165,7 +198,7 @@ test "whatever a link's sizes, cutting and punching it leaves both its letters w
   (rim, web) = (sizes.width() / 2.0 - sizes.radius(), sizes.length() - 2.0 * sizes.radius())
   has_room = rim >= 1.2 or (web >= 2.4 and sizes.width() >= 1.1)
   for part in sizes.parts() {
-    drawing = draw_part(part, sizes.radius(), point(0.0, 0.0)).text()
+    drawing = draw_part(part, 1, sizes.radius(), point(0.0, 0.0)).text()
     for i, hole in part.holes {
       (letter, other) = (hole.pivot.letter, part.holes[1 - i])
       (spot, reach) = (written_at(drawing, letter), letter_radius(drawing, letter))
@@ -186,7 +219,7 @@ test "whatever a link's sizes, cutting and punching it leaves both its letters w
 test "a hole distance never covers a letter, and stays on a link that has room" (sizes: Sizes) {
   has_room = sizes.width() >= 3.0 and sizes.length() - 2.0 * sizes.radius() >= 24.0
   for part in sizes.parts() {
-    drawing = draw_part(part, sizes.radius(), point(0.0, 0.0)).text()
+    drawing = draw_part(part, 1, sizes.radius(), point(0.0, 0.0)).text()
     label = hole_distance(part)
     (spot, size) = (written_at(drawing, label), written_size(drawing, label))
     (half_width, half_height) = (0.3 * size * F64(label.size), 0.36 * size)
