@@ -34,7 +34,9 @@ def words_in(group):
 
 
 def inked(element):
-    """Returns the points of every path in an element, where its groups have shifted them to."""
+    """Returns the points of every path and circle in an element, where its groups have shifted them to."""
+    if element.tag == SVG + "circle":
+        return [center_of(element) + float(element.get("r")) * way for way in (1, 1j, -1, -1j)]
     if element.tag == SVG + "path":
         return points_in(element.get("d"))
     shift = points_in(element.get("transform"))[0] if element.tag == SVG + "g" else 0
@@ -67,7 +69,8 @@ def open_drawing(name, kind):
 def cut_out(request, summary):
     """Returns each link's holes by letter and the points on its outline, under its letters."""
     groups = open_drawing("templates", "link")
-    for one, other in itertools.combinations([box_around(inked(group)) for group in groups], 2):
+    pieces = groups + open_drawing("templates", "spacer")
+    for one, other in itertools.combinations([box_around(inked(piece)) for piece in pieces], 2):
         assert one[1] < other[0] or other[1] < one[0] or one[3] < other[2] or other[3] < one[2]
 
     links = {}
@@ -86,6 +89,8 @@ def cut_out(request, summary):
         # The captions and the printed summary have to agree with what's drawn.
         [title] = [word.removesuffix(": " + label) for word in words if word.endswith(": " + label)]
         assert sorted(title[-2:]) == list(holes) and re.search(rf"{title} +{label}", summary), title
+        [layer] = [word[9:] for word in words if word.startswith("in layer ")]
+        assert f"  {layer}  {title}\n" in summary, layer
         if "plate" in title:
             for letter, hole in holes.items():
                 [place] = [word[5:] for word in words if word.startswith(f"{letter} at ")]
@@ -138,6 +143,65 @@ def check_overshoot(request, summary, angles):
     assert admitted - 0.15 < overshoot < admitted + 0.05, overshoot
 
 
+def past_outline(outline, margin, spot):
+    """Returns how far a spot is outside a link, given the ends of its outline's straight sides."""
+    sides = list(zip(outline[0::2], outline[1::2]))
+    corners = [start + 1j * margin * (end - start) / abs(end - start) for start, end in sides]
+    edges = [((spot - p) / (q - p), abs(q - p)) for p, q in zip(corners, corners[1:] + corners[:1])]
+    if len(edges) > 2 and all(seen.imag >= 0 for seen, _ in edges):
+        return -margin
+    return min(abs(seen - min(max(seen.real, 0), 1)) * size for seen, size in edges) - margin
+
+
+def checked_steps(length, poses):
+    """Turns bar AB through the steps that the summary is about, given the pivots at each pose."""
+    a, b, c, d = (poses[0][letter] for letter in "ABCD")
+    side = math.copysign(1, ((c - b) / (d - b)).imag)
+    steps = [poses[0]]
+    for start, end in zip(poses, poses[1:]):
+        turn = cmath.phase((end["B"] - a) / (start["B"] - a))
+        count = 1 + int(abs(math.degrees(turn)) / 0.9999)
+        for step in range(1, count + 1):
+            b = a + (start["B"] - a) * cmath.rect(1, turn * step / count)
+            opening = math.acos((length["BC"] ** 2 + abs(d - b) ** 2 - length["CD"] ** 2)
+                                / (2 * length["BC"] * abs(d - b)))
+            c = b + cmath.rect(length["BC"], cmath.phase(d - b) + side * opening)
+            steps.append({"A": a, "B": b, "C": c, "D": d})
+    return steps
+
+
+def check_stack(request, summary, links, steps):
+    """Stacks the links as it's told, and measures each spacer's gap."""
+    assert f"Over {len(steps)} checked steps" in summary
+    titles = re.findall(r"^  [1-4]  (\w+).* (\w\w)$", summary, re.M)
+    kinds, order = [kind.lower() for kind, _ in titles], ["".join(sorted(name)) for _, name in titles]
+    assert sorted(order) == sorted(links) and kinds == request.get("layers", kinds)
+
+    needed = [(pin, layer) for layer in (2, 3) for pin in "ABCD"
+              if pin in "".join(order[:layer - 1]) and pin in "".join(order[layer:])]
+    printed = re.findall(r"on pin (\w) in layer (\d), ([\d.]+) mm clear", summary)
+    assert [(pin, int(layer)) for pin, layer, _ in printed] == needed
+
+    width, hole = request.get("link_width", 16), request.get("hole_diameter", 4)
+    diameter = request.get("spacer_diameter", (width + hole) / 2)
+    rings = open_drawing("templates", "spacer")
+    for (pin, layer), (_, _, clear), ring in zip(needed, printed, rings, strict=True):
+        assert list(words_in(ring)) == [f"Spacer on pin {pin} in layer {layer}"]
+        circles = [(center_of(circle), 2 * float(circle.get("r"))) for circle in ring.iter(SVG + "circle")]
+        assert circles == [(0, diameter), (0, hole)]
+
+        (first, second), (holes, outline) = order[layer - 1], links[order[layer - 1]]
+        gaps = []
+        for at in steps:
+            turn = (holes[second] - holes[first]) / (at[second] - at[first])
+            spot = holes[first] + (at[pin] - at[first]) * turn
+            gaps.append(past_outline(outline, width / 2, spot) - diameter / 2)
+            gaps += [abs(at[pin] - at[other]) - diameter for other, its in needed if its == layer and other != pin]
+
+        # The drawing is only exact to a micrometer, which a nearly flat joint magnifies.
+        assert -0.01 < min(gaps) - float(clear) < 0.02, (pin, layer, min(gaps))
+
+
 def check_drawings(request, summary):
     links = cut_out(request, summary)
     length = {name: abs(holes[name[0]] - holes[name[1]]) for name, (holes, _) in links.items()}
@@ -155,6 +219,8 @@ def check_drawings(request, summary):
     moving = {f"{letter}{i + 1}": wanted(pose, letter) for i, pose in enumerate(request["poses"]) for letter in "BC"}
     check_labels("poses", {**thigh, **moving})
     check_labels("sweep", thigh)
+    at_poses = [{**thigh, "B": wanted(pose, "B"), "C": wanted(pose, "C")} for pose in request["poses"]]
+    check_stack(request, summary, links, checked_steps(length, at_poses))
 
     b, c = (wanted(request["poses"][0], letter) for letter in "BC")
     turns, shin_line, shin_angles = [], c - b, [0]
@@ -216,7 +282,15 @@ def random_request(rng, scale):
 knee = json.loads((Path(__file__).parent / "../examples/knee.json").read_text())
 assert is_designed(knee, 40)
 assert is_designed({**knee, "poses": knee["poses"][::-1], "link_width": 5}, 80)
-assert is_designed({**knee, "link_width": 30, "hole_diameter": 6.5, "min_hole_distance": 36}, 20)
+
+# This has one linkage, which can't be stacked with the usual spacers.
+broad = {**knee, "link_width": 30, "hole_diameter": 6.5, "min_hole_distance": 36}
+assert not is_designed(broad, 20)
+assert is_designed({**broad, "spacer_diameter": 9}, 20)
+
+# Any order can be asked for, even with the widest spacers.
+for layers in sorted(set(itertools.permutations(["thigh", "shin", "bar", "bar"]))):
+    assert is_designed({**knee, "layers": list(layers), "link_width": 8, "spacer_diameter": 8}, 12)
 
 # These poses only have linkages that first turn the shin backward.
 wide = {"regions": [{"shape": "box", "x": [-80, 80], "y": [-80, 80]}]}
