@@ -95,7 +95,7 @@ fn hole_centers(link: Link, motion: Motion) -> (Point, Point) {
   centers
 }
 
-pub fn part_for(link: Link, motion: Motion, request: Request) -> Part {
+fn part_for(link: Link, motion: Motion, request: Request) -> Part {
   proved require can_be_cut(motion)
   claim result.link == link
   claim measures(result.holes[0].center, result.holes[1].center, motion.hole_distance(link))
@@ -124,6 +124,9 @@ pub fn parts_of(motion: Motion, request: Request) -> [Part; 4] {
 
   // Each pivot letter appears on exactly two links.
   claim every pivot: Pivot { result.count(part => part.has_letter(pivot.letter)) == 2 }
+
+  // Each link has its part.
+  claim every link: Link { result.any(part => part.link == link) }
 
   // The plates' holes are where the linkage has its pivots.
   spec first = motion.linkage.first_bar

@@ -2,6 +2,7 @@
 import ./geometry { circle_center, distance }
 import ./linkage { Bar, Link, Linkage }
 import ./motion { Motion, Poses, Rejection }
+import ./parts { can_be_cut }
 import ./request { Grid, Request }
 import ./stacking { can_be_stacked }
 
@@ -135,6 +136,8 @@ spec fn is_sound(found: Motion, request: Request) -> Bool {
     and is_allowed(other, request)
     and keeps_holes_apart(found.linkage, found.poses, request.min_hole_distance)
     and first.fixed.x <= other.fixed.x
+    and can_be_cut(found)
+    and can_be_stacked(found, request)
 }
 
 // What the search knows of its best linkage so far, once it has come to bar `next`.
@@ -244,6 +247,9 @@ pub fn best_linkage(request: Request, grid: Grid) -> Motion {
   claim if succeeds {
     every link: Link { result.hole_distance(link) >= 0.0099 }
   }
+
+  // Its links can be stacked in some order that the engineer allows.
+  claim if succeeds { can_be_cut(result) and can_be_stacked(result, request) }
 
   // A is never to the right of D.
   claim if succeeds {

@@ -2,8 +2,10 @@
 import ./geometry { distance }
 import ./linkage { Link, Pivot, Position }
 import ./motion { Motion }
-import ./parts { Part, can_be_cut, part_for }
+import ./parts { Part, can_be_cut, parts_of }
 import ./request { Request }
+
+part proofs/stacking
 
 // Touching is allowed, so a gap may fall short by this many millimeters, from rounding.
 const tolerance = 1e-6
@@ -59,18 +61,27 @@ fn is_allowed(order: Order, request: Request) -> Bool {
 
 // Whether a pin runs through this layer, from a link below it to a link above it.
 fn runs_through(pin: Pivot, layer: Layer, order: Order) -> Bool {
+  claim result == needs_spacer(pin, layer, order)
+
   order[..layer - 1].any(link => link.has(pin)) and order[layer..].any(link => link.has(pin))
 }
 
 // Returns the pins that have a spacer in this layer.
 fn pins_through(layer: Layer, order: Order) -> List<Pivot> {
+  claim result == Pivot.all.filter(pin => needs_spacer(pin, layer, order))
+
   Pivot.all.filter(pin => runs_through(pin, layer, order))
 }
 
 // Returns how far a pin's spacer is, at one step, from the part and the other spacers in its layer.
 fn gap_at(step: Position, pin: Pivot, part: Part, pins: [Pivot], diameter: F64) -> F64 {
+  claim (result >= -1e-6) == has_room(step, pin, part, pins, diameter)
+
   var gap = part.clearance(step, step.at(pin)) - diameter / 2.0
-  for other in pins {
+  spec clears_part = gap >= -1e-6
+  for i, other in pins {
+    invariant (gap >= -1e-6) == (clears_part and clears_spacers(step, pin, pins[..i], diameter))
+
     if other != pin {
       gap = min(gap, distance(step.at(pin), step.at(other)) - diameter)
     }
@@ -79,19 +90,26 @@ fn gap_at(step: Position, pin: Pivot, part: Part, pins: [Pivot], diameter: F64) 
   gap
 }
 
-// Returns the parts in the order of `Link.all`.
-fn parts_by_link(motion: Motion, request: Request) -> List<Part> {
-  proved require can_be_cut(motion)
+// Whether the spacers on these pins can share a part's layer.
+fn can_share_layer(part: Part, pins: [Pivot], motion: Motion, diameter: F64) -> Bool {
+  claim result == is_layer_clear(part, pins, motion, diameter)
 
-  Link.all.map(link => part_for(link, motion, request))
+  for pin in pins {
+    for step in motion.steps {
+      if not (gap_at(step, pin, part, pins, diameter) >= -tolerance) { return false }
+    }
+  }
+
+  true
 }
 
-fn works(order: Order, by_link: [Part], motion: Motion, diameter: F64) -> Bool {
+fn works(order: Order, pieces: [Part], motion: Motion, diameter: F64) -> Bool {
+  claim result == is_clear(order, pieces, motion, diameter)
+
   for layer in 1..5 {
-    part = by_link[Int(order[layer - 1])]
     pins = pins_through(layer, order)
-    for pin in pins {
-      if not motion.steps.all(step => gap_at(step, pin, part, pins, diameter) >= -tolerance) {
+    for part in pieces {
+      if part.link == order[layer - 1] and not can_share_layer(part, pins, motion, diameter) {
         return false
       }
     }
@@ -100,20 +118,38 @@ fn works(order: Order, by_link: [Part], motion: Motion, diameter: F64) -> Bool {
   true
 }
 
+fn can_use(order: Order, pieces: [Part], motion: Motion, request: Request) -> Bool {
+  proved require all_orders.has(order)
+  claim result == is_usable(order, pieces, motion, request)
+
+  proof every_order_is_listed()
+  is_allowed(order, request) and works(order, pieces, motion, request.spacer_width())
+}
+
 // Whether any allowed order works. It measures no more than it has to, since the search may ask
 // this of a million linkages.
 pub fn can_be_stacked(motion: Motion, request: Request) -> Bool {
   proved require can_be_cut(motion)
+  claim result == has_usable_order(parts_of(motion, request), motion, request)
 
-  by_link = parts_by_link(motion, request)
-  diameter = request.spacer_width()
-  all_orders.any(order => is_allowed(order, request) and works(order, by_link, motion, diameter))
+  pieces = parts_of(motion, request)
+  proof every_order_is_listed()
+  for i, order in all_orders {
+    invariant every tried in all_orders[..i] { not is_usable(tried, pieces, motion, request) }
+
+    if can_use(order, pieces, motion, request) { return true }
+  }
+
+  false
 }
 
-fn stack_in(order: Order, by_link: [Part], motion: Motion, diameter: F64) -> Stack {
+fn stack_in(order: Order, pieces: [Part], motion: Motion, diameter: F64) -> Stack {
+  claim result.order == order and identical(result.spacer_diameter, diameter)
+
   var spacers = List<Spacer>()
   for layer in 1..5 {
-    part = by_link[Int(order[layer - 1])]
+    part =
+      pieces.first_where(piece => piece.link == order[layer - 1]) else panic("each link has a part")
     pins = pins_through(layer, order)
     for pin in pins {
       gaps = motion.steps.map(step => gap_at(step, pin, part, pins, diameter))
@@ -128,11 +164,31 @@ fn stack_in(order: Order, by_link: [Part], motion: Motion, diameter: F64) -> Sta
 // least gap. Returns none if none works.
 pub fn best_stack(motion: Motion, request: Request) -> Stack? {
   proved require can_be_cut(motion)
+  claim (result is not none) == has_usable_order(parts_of(motion, request), motion, request)
 
-  by_link = parts_by_link(motion, request)
+  // Stacked as it says, the parts that are drawn leave room for every spacer.
+  claim if result is some(stack) {
+    is_usable(stack.order, parts_of(motion, request), motion, request)
+      and identical(stack.spacer_diameter, request.spacer_width())
+  }
+
+  pieces = parts_of(motion, request)
   diameter = request.spacer_width()
-  all_orders
-    .filter(order => is_allowed(order, request) and works(order, by_link, motion, diameter))
-    .map(order => stack_in(order, by_link, motion, diameter))
-    .min_by(stack => (stack.spacers.size, -stack.least_gap()))
+  proof every_order_is_listed()
+  var stacks = List<Stack>()
+  for i, order in all_orders {
+    invariant if stacks.is_empty() {
+      every tried in all_orders[..i] { not is_usable(tried, pieces, motion, request) }
+    }
+
+    invariant every stack in stacks {
+      is_usable(stack.order, pieces, motion, request) and identical(stack.spacer_diameter, diameter)
+    }
+
+    if can_use(order, pieces, motion, request) {
+      stacks.push(stack_in(order, pieces, motion, diameter))
+    }
+  }
+
+  stacks.min_by(stack => (stack.spacers.size, -stack.least_gap()))
 }
