@@ -260,7 +260,5 @@ pub fn best_linkage(request: Request, grid: Grid) -> Motion {
   spec bars = find_bars(request, grid)
   claim is_unbeaten(if succeeds { result } else { none }, bars, bars.size, request)
 
-  best = best_pair(find_bars(request, grid), request)
-  proof holes_stay_apart(best.linkage, best.poses, request.min_hole_distance)
-  best
+  best_pair(find_bars(request, grid), request)
 }

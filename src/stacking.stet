@@ -122,7 +122,6 @@ fn can_use(order: Order, pieces: [Part], motion: Motion, request: Request) -> Bo
   proved require all_orders.has(order)
   claim result == is_usable(order, pieces, motion, request)
 
-  proof every_order_is_listed()
   is_allowed(order, request) and works(order, pieces, motion, request.spacer_width())
 }
 
