@@ -1,5 +1,11 @@
 # Notes
 
+## Open question
+- May a mark be named A, B, C or D? The ticket for marks allows any letter, and has the name written
+  just as it's given. But that would put a pivot letter on a third link, or away from its hole, which
+  breaks rule 3. So those four names are refused, on both plates. Names such as `a`, `A1` and `AB`
+  are allowed.
+
 ## Rules that must always hold
 1. The chosen linkage reaches all three poses, in order, without being taken apart. Its links
    keep their lengths, and A and D stay put.
@@ -17,6 +23,8 @@
     passed over for a worse one, or for "no linkage". So `max_overshoot`, `layers` and
     `spacer_diameter` only change the choice, and the drawings of its poses and its sweep, if the
     linkage that would otherwise be chosen goes past that limit or works in no allowed order.
+11. Each mark that's printed is on its own plate's template, where I put it, with its name.
+12. A request without marks gets the same printout and drawings as before there were marks.
 
 ## Other rules
 - The steps turn bar AB one way, by at most 1° each, and the three poses are among them.
@@ -41,14 +49,18 @@
   time, since the other end of each bar is worked out and needs some room. The search doesn't solve
   along lines. If both plates have only lines and points and nothing is found, it says to widen one
   plate's regions, and doesn't suggest a finer grid.
-- A plate is the smallest convex shape that leaves its margin around its holes, its origin and its
-  `covers`. It may reach outside the regions, which only limit pivots.
+- A plate is the smallest convex shape that leaves its margin around its holes, its origin, its
+  `covers` and its `marks`. It may reach outside the regions, which only limit pivots.
 - A pivot's letter goes below its hole, or between the holes if it can be larger there. It shrinks
   to stay on the link, down to a quarter of its size. If there's no 1.2 mm of cardboard for even
   that, it's written full size over the edge.
 - A link's caption always gives its hole distance and its layer. The distance is also written on the
   link, where the outline may cut it if the link is under 3 mm wide, or under 10 mm wide with less
   than 25 mm of cardboard between its holes. On so short a link, a hole over 5 mm may cut it too.
+- A mark's name goes above, below or to one side of its cross, wherever it stays on the plate and
+  clear of the holes, and then of other writing and crosses. Earlier marks choose first. A name is
+  never shrunk, and one that runs over the edge gets room on the sheet.
+- A mark may be anywhere, even on a hole. Its cross is then punched out, but its name moves aside.
 - The templates go on the smallest of A4 to A0 that holds them upright, or else on a larger page.
   They're never scaled or split. The other two drawings are as large as their contents.
 - The swept outline leaves out the thigh plate, and errs outward by about 1/600 of its longer side.
