@@ -567,3 +567,57 @@ test "two spacers in one layer have to clear each other" with scenarios {
     expect run_command("in.json --grid 12") == CommandResult { stdout: summary }
   })
 }
+
+// Returns a request with these lists of marks added to its plates.
+fn with_marks(source: Str, thigh: Str = "[]", shin: Str = "[]") -> Text {
+  source
+    .replace(`"thigh": {`, `"thigh": {"marks": ` + thigh + ",")
+    .replace(`"shin": {`, `"shin": {"marks": ` + shin + ",")
+}
+
+test "a mark with a bad name exits with 2" with scenarios {
+  (source, place) = each(
+    (with_marks(knee_json, thigh: `[{"name": "sensors", "at": [0, 100]}]`), "thigh.marks[0]"),
+    (with_marks(knee_json, shin: `[{"name": "", "at": [0, -40]}]`), "shin.marks[0]"),
+    (
+      with_marks(
+        knee_json,
+        shin: `[{"name": "P", "at": [0, -40]}, {"name": "top 1", "at": [0, -30]}]`,
+      ),
+      "shin.marks[1]",
+    ),
+  )
+  with_request(source, () => {
+    expect run_command("in.json")
+      == refusal(2, "in.json: \"{place}.name\": must be 1 to 6 ASCII letters or digits")
+  })
+}
+
+fn saved(path: Str) -> Text { scenarios.read_file(path) else panic("it was saved") }
+
+test "empty lists of marks are the same as none" with scenarios {
+  with_request(knee_json, () => {
+    scenarios.write_file("empty.json", with_marks(knee_json))
+    expect run_command("in.json --grid 8 --out a") == CommandResult { stdout: knee_summary }
+    expect run_command("empty.json --grid 8 --out b") == CommandResult { stdout: knee_summary }
+    for name in drawings { expect saved("a/{name}") == saved("b/{name}") }
+  })
+}
+
+test "marks change the stacking, the poses and the sweep just as covers do" with scenarios {
+  covered = knee_json
+    .replace("[12, 110]", "[12, 110], [40, 20]")
+    .replace("[10, -50]", "[10, -50], [-30, 20]")
+  marked = with_marks(
+    knee_json,
+    thigh: `[{"name": "IMU", "at": [40, 20]}]`,
+    shin: `[{"name": "sensor", "at": [-30, 20]}]`,
+  )
+  with_request(covered, () => {
+    scenarios.write_file("marked.json", marked)
+    printout = run_command("in.json --grid 8 --out a").stdout
+    expect printout.contains("Spacers") and printout != knee_summary
+    expect run_command("marked.json --grid 8 --out b").stdout.starts_with(printout)
+    for name in ["poses.svg", "sweep.svg"] { expect saved("a/{name}") == saved("b/{name}") }
+  })
+}

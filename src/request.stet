@@ -27,10 +27,20 @@ pub type Region = box(Box) | circle(Circle)
 
 type Regions = List<Region> where it.size > 0, "needs at least one region"
 
+pub type MarkName = Text where is_short_word(it), "must be 1 to 6 ASCII letters or digits"
+
+fn is_short_word(name: Str) -> Bool {
+  1 <= name.size <= 6 and name.bytes.all(byte => byte.is_letter() or byte.is_digit())
+}
+
+// A point to show on a plate's template, such as where a strap or a sensor goes.
+pub data Mark { name: MarkName, at: Pair }
+
 // The thigh plate or the shin plate, in its own coordinates.
 pub data Plate {
   regions: Regions,
   covers: List<Pair> = [],  // Points that the plate has to reach, such as where its straps go.
+  marks: List<Mark> = [],
 }
 
 pub data ShinPose { x: Coordinate, y: Coordinate, angle: Degrees }
@@ -75,7 +85,13 @@ pub data Request {
 Request is Json { null_is_none = false }
 Region is Json { tag = :member("shape") }
 
-pub fn parse(source: [u8]) -> Request { json.decode_strict<Request>(source) }
+pub fn parse(source: [u8]) -> Request {
+  json.decode_strict<Request>(source) catch e {
+    // The reader's message hides where half a surrogate pair is, but a bad mark has to be named.
+    is_hidden_mark = e.logged_path() == "*" and e.path.contains(".marks")
+    fail if is_hidden_mark { e.with_logged_path("marks") } else { e }
+  }
+}
 
 pub fn Request.shin_poses(self) -> Poses { [@poses[0].pose(), @poses[1].pose(), @poses[2].pose()] }
 
@@ -88,7 +104,12 @@ fn ShinPose.pose(self) -> Pose { Pose(@x, @y, @angle) }
 
 fn to_point(pair: Pair) -> Point { point(pair[0], pair[1]) }
 
-pub fn Plate.covered_points(self) -> List<Point> { @covers.map(to_point) }
+pub fn Mark.spot(self) -> Point { to_point(@at) }
+
+// A plate reaches its marks just as it reaches its `covers`.
+pub fn Plate.covered_points(self) -> List<Point> {
+  @covers.map(to_point) + @marks.map(mark => mark.spot())
+}
 
 fn Region.has(self, spot: Point) -> Bool {
   claim if result { not spot.x.is_nan() and not spot.y.is_nan() }

@@ -166,3 +166,55 @@ test "any other layers is refused by name" {
   )
   expect complaint(`"min_hole_distance": 30`, `"layers": ` + value).starts_with(`"layers`)
 }
+
+// Returns the complaint about the example when its shin has these marks.
+fn marks_complaint(marks: Str) -> Text {
+  complaint(`"shin": {`, `"shin": {"marks": ` + marks + ",")
+}
+
+fn name_complaint(name: Str) -> Text {
+  marks_complaint(`[{"name": "P", "at": [0, 0]}, {"name": ` + json.quote(name) + `, "at": [0, 0]}]`)
+}
+
+test "a plate has to reach its marks as well as its covers" {
+  marks = `"marks": [{"name": "strap", "at": [0, 100]}, {"name": "strap", "at": [-1e6, 1e6]}],`
+  request = parse(knee_json.replace(`"thigh": {`, `"thigh": {` + marks))
+  expect request.thigh.covered_points()
+    == [point(-12.0, 110.0), point(12.0, 110.0), point(0.0, 100.0), point(-1e6, 1e6)]
+  expect request.shin.marks.is_empty()
+}
+
+test "a mark's name has 1 to 6 ASCII letters or digits" {
+  expect name_complaint(each("P", "0", "007", "sensor", "azAZ09")) == "accepted"
+
+  // The single characters are next to the letters and the digits in ASCII.
+  name =
+    each("", "sensors", "top 1", "P\n", "a_b", "<b>", "é", "무릎", "/", ":", "@", "[", "`", "\{")
+  expect name_complaint(name) == `"shin.marks[1].name": must be 1 to 6 ASCII letters or digits`
+}
+
+test "any other mark that can't be used is refused by the name marks" {
+  marks = each(
+    "null",
+    "[null]",
+    `["P"]`,
+    `{"name": "P", "at": [0, 0]}`,
+    `[{"name": "P"}]`,
+    `[{"at": [0, 0]}]`,
+    `[{"name": 7, "at": [0, 0]}]`,
+    `[{"name": "P", "name": "Q", "at": [0, 0]}]`,
+    `[{"name": "P", "at": [0, 0], "size": 3}]`,
+    `[{"name": "P", "at": [0]}]`,
+    `[{"name": "P", "at": [0, 0, 0]}]`,
+    `[{"name": "P", "at": [1000001, 0]}]`,
+    `[{"name": "P", "at": [0, -1000001]}]`,
+    `[{"name": "P", "at": [0, 1e999]}]`,
+    `[{"name": "P", "at": [0, "NaN"]}]`,
+  )
+  expect marks_complaint(marks).contains("shin.marks")
+}
+
+test "a name with half a surrogate pair is refused by the name marks" {
+  expect marks_complaint(`[{"name": "\ud800", "at": [0, 0]}]`)
+    == `"marks": has half of a surrogate pair`
+}
