@@ -1,7 +1,7 @@
 // What the engineer asks for, as it's written in a JSON file.
 import json { Json }
 import ./geometry { Point, Pose, distance, point }
-import ./linkage { Kind }
+import ./linkage { Kind, Pivot }
 import ./motion { Poses }
 
 // Within a kilometer, floats are exact to far less than the hundredths that the drawings show.
@@ -27,7 +27,12 @@ pub type Region = box(Box) | circle(Circle)
 
 type Regions = List<Region> where it.size > 0, "needs at least one region"
 
-pub type MarkName = Text where is_short_word(it), "must be 1 to 6 ASCII letters or digits"
+// A pivot's letter is only ever written beside its two holes, so a mark can't have it for a name.
+pub type MarkName = Text
+  where is_short_word(it), "must be 1 to 6 ASCII letters or digits",
+    not is_pivot_letter(it), "can't be A, B, C or D, which are the pivots' letters"
+
+fn is_pivot_letter(name: Str) -> Bool { Pivot.all.any(pivot => pivot.letter == name) }
 
 fn is_short_word(name: Str) -> Bool {
   1 <= name.size <= 6 and name.bytes.all(byte => byte.is_letter() or byte.is_digit())

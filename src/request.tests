@@ -218,3 +218,14 @@ test "a name with half a surrogate pair is refused by the name marks" {
   expect marks_complaint(`[{"name": "\ud800", "at": [0, 0]}]`)
     == `"marks": has half of a surrogate pair`
 }
+
+test "a mark can't be named with a pivot's letter, but any other name may have one in it" {
+  letter = each("A", "B", "C", "D")
+  mark = "\{\"name\": \"{letter}\", \"at\": [0, 0]}"
+  plate = each("thigh", "shin")
+  expect complaint("\"{plate}\": \{", "\"{plate}\": \{\"marks\": [{mark}],")
+    == "\"{plate}.marks[0].name\": can't be A, B, C or D, which are the pivots' letters"
+  for name in [letter.lower_ascii(), letter + "1", letter + "B", "E"] {
+    expect name_complaint(name) == "accepted"
+  }
+}
