@@ -4,7 +4,7 @@ import io
 import system
 import ./motion { Motion }
 import ./overlay
-import ./parts
+import ./parts { Part }
 import ./report
 import ./request { Grid, Request }
 import ./search { NoLinkage }
@@ -28,10 +28,7 @@ fn read_request(file: cli.File) -> Request {
   request.parse(source) catch e { fail Failure.bad_input("{file.text()}: {e}") }
 }
 
-fn save_drawings(folder: Path, motion: Motion, stack: Stack, wanted: Request) {
-  proved require parts.can_be_cut(motion)
-
-  pieces = parts.parts_of(motion, wanted)
+fn save_drawings(folder: Path, motion: Motion, pieces: [Part; 4], stack: Stack, wanted: Request) {
   io.make_folders(folder)
   io.save("{folder}/templates.svg", templates.draw(pieces, stack, wanted.hole_diameter))
   io.save("{folder}/poses.svg", overlay.draw_poses(motion, pieces, wanted))
@@ -45,11 +42,14 @@ fn run(options: Options) {
   }
 
   stack = stacking.best_stack(motion, wanted) else panic("the chosen linkage can be stacked")
+  pieces = parts.parts_of(motion, wanted)
   if options.out is some(folder) {
-    save_drawings(folder.path(), motion, stack, wanted) catch e { fail Failure.write_failed("{e}") }
+    save_drawings(folder.path(), motion, pieces, stack, wanted) catch e {
+      fail Failure.write_failed("{e}")
+    }
   }
 
-  printout = report.summary(motion) + report.stacking_order(stack)
+  printout = report.summary(motion) + report.stacking_order(stack) + report.mark_distances(pieces)
   io.write_stdout(printout) catch e { fail Failure.write_failed("{e}") }
 }
 

@@ -291,32 +291,33 @@ test "the second pose's angle may be the greatest, across 360°" with scenarios 
   })
 }
 
+// The example's printout at the default grid.
+const fine_knee_summary = """
+  Hole distances
+    Thigh plate AD    30.14 mm
+    Bar AB            58.70 mm
+    Shin plate BC     30.27 mm
+    Bar DC            59.59 mm
+  Pivots
+    A  on the thigh at (-24.60, 11.86)     at least 39.7° from flat
+    B  on the shin at (34.00, 68.50)       at least 36.8° from flat
+    C  on the shin at (30.00, 38.50)       at least 38.2° from flat
+    D  on the thigh at (-0.36, 29.77)      at least 35.0° from flat
+  It reaches the three poses in order. Over 53 checked steps, its flattest joint is 35.0° from flat.
+  Layers, from the bottom
+    1  Bar AB
+    2  Thigh plate AD
+    3  Shin plate BC
+    4  Bar DC
+  Spacers, 10.00 mm across
+    on pin B in layer 2, 18.38 mm clear
+    on pin D in layer 3, 27.41 mm clear
+
+  """
+
 test "the example keeps within the poses' angles, so no overshoot is mentioned" with scenarios {
-  summary = """
-    Hole distances
-      Thigh plate AD    30.14 mm
-      Bar AB            58.70 mm
-      Shin plate BC     30.27 mm
-      Bar DC            59.59 mm
-    Pivots
-      A  on the thigh at (-24.60, 11.86)     at least 39.7° from flat
-      B  on the shin at (34.00, 68.50)       at least 36.8° from flat
-      C  on the shin at (30.00, 38.50)       at least 38.2° from flat
-      D  on the thigh at (-0.36, 29.77)      at least 35.0° from flat
-    It reaches the three poses in order. Over 53 checked steps, its flattest joint is 35.0° from flat.
-    Layers, from the bottom
-      1  Bar AB
-      2  Thigh plate AD
-      3  Shin plate BC
-      4  Bar DC
-    Spacers, 10.00 mm across
-      on pin B in layer 2, 18.38 mm clear
-      on pin D in layer 3, 27.41 mm clear
-
-    """
-
   with_request(knee_json, () => {
-    expect run_command("in.json") == CommandResult { stdout: summary }
+    expect run_command("in.json") == CommandResult { stdout: fine_knee_summary }
   })
 }
 
@@ -619,5 +620,128 @@ test "marks change the stacking, the poses and the sweep just as covers do" with
     expect printout.contains("Spacers") and printout != knee_summary
     expect run_command("marked.json --grid 8 --out b").stdout.starts_with(printout)
     for name in ["poses.svg", "sweep.svg"] { expect saved("a/{name}") == saved("b/{name}") }
+  })
+}
+
+test "the printout ends with each mark's distances from its plate's holes" with scenarios {
+  marks = """
+    Marks
+      strap on the thigh, 91.51 mm from A and 70.23 mm from D
+      P on the shin, 115.30 mm from B and 85.95 mm from C
+
+    """
+  source = with_marks(
+    knee_json,
+    thigh: `[{"name": "strap", "at": [0, 100]}]`,
+    shin: `[{"name": "P", "at": [-5, -40]}]`,
+  )
+  with_request(source, () => {
+    expect run_command("in.json") == CommandResult { stdout: fine_knee_summary + marks }
+  })
+}
+
+// How the example's printout begins at --grid 20.
+const medium_knee_linkage = """
+  Hole distances
+    Thigh plate AD    31.03 mm
+    Bar AB            58.25 mm
+    Shin plate BC     32.72 mm
+    Bar DC            56.82 mm
+  Pivots
+    A  on the thigh at (-24.00, 11.00)     at least 34.2° from flat
+    B  on the shin at (34.22, 69.12)       at least 33.1° from flat
+    C  on the shin at (28.00, 37.00)       at least 37.9° from flat
+    D  on the thigh at (2.20, 27.63)       at least 34.1° from flat
+  It reaches the three poses in order. Over 54 checked steps, its flattest joint is 33.1° from flat.
+
+  """
+
+test "an empty list of marks prints no heading" with scenarios {
+  ending = """
+    Layers, from the bottom
+      1  Bar AB
+      2  Thigh plate AD
+      3  Shin plate BC
+      4  Bar DC
+    Spacers, 10.00 mm across
+      on pin B in layer 2, 18.84 mm clear
+      on pin D in layer 3, 23.98 mm clear
+
+    """
+  with_request(with_marks(knee_json), () => {
+    expect run_command("in.json --grid 20")
+      == CommandResult { stdout: medium_knee_linkage + ending }
+  })
+}
+
+test "marks keep their order, may share a name, and can stand in for covers" with scenarios {
+  ending = """
+    Layers, from the bottom
+      1  Bar AB
+      2  Thigh plate AD
+      3  Shin plate BC
+      4  Bar DC
+    Spacers, 10.00 mm across
+      on pin B in layer 2, 18.84 mm clear
+      on pin D in layer 3, 23.98 mm clear
+    Marks
+      top2 on the thigh, 105.34 mm from A and 82.95 mm from D
+      top1 on the thigh, 99.72 mm from A and 83.59 mm from D
+      cuff on the shin, 127.06 mm from B and 94.94 mm from C
+      cuff on the shin, 121.56 mm from B and 88.84 mm from C
+      0 on the shin, 77.13 mm from B and 46.40 mm from C
+
+    """
+  source = with_marks(
+    knee_json.replace("[-12, 110], [12, 110]", "").replace("[-10, -50], [10, -50]", ""),
+    thigh: `[{"name": "top2", "at": [12, 110]}, {"name": "top1", "at": [-12, 110]}]`,
+    shin: `[{"name": "cuff", "at": [-10, -50]}, {"name": "cuff", "at": [10, -50]}, `
+      + `{"name": "0", "at": [0, 0]}]`,
+  )
+  with_request(source, () => {
+    expect run_command("in.json --grid 20 --out knee")
+      == CommandResult { stdout: medium_knee_linkage + ending }
+  })
+}
+
+test "a mark that widens a plate narrows a spacer's gap" with scenarios {
+  ending = """
+    Layers, from the bottom
+      1  Bar AB
+      2  Thigh plate AD
+      3  Shin plate BC
+      4  Bar DC
+    Spacers, 10.00 mm across
+      on pin B in layer 2, 18.84 mm clear
+      on pin D in layer 3, 9.34 mm clear
+    Marks
+      sensor on the shin, 80.85 mm from B and 60.44 mm from C
+      E on the shin, 94.27 mm from B and 61.93 mm from C
+
+    """
+  marks = `[{"name": "sensor", "at": [-30, 20]}, {"name": "E", "at": [5, -20.5]}]`
+  with_request(with_marks(knee_json, shin: marks), () => {
+    expect run_command("in.json --grid 20")
+      == CommandResult { stdout: medium_knee_linkage + ending }
+  })
+}
+
+test "a mark that's in a spacer's way changes the order of the layers" with scenarios {
+  ending = """
+    Layers, from the bottom
+      1  Shin plate BC
+      2  Bar AB
+      3  Thigh plate AD
+      4  Bar DC
+    Spacers, 10.00 mm across
+      on pin C in layer 2, 4.90 mm clear
+      on pin C in layer 3, 16.10 mm clear
+    Marks
+      IMU on the thigh, 64.63 mm from A and 38.56 mm from D
+
+    """
+  with_request(with_marks(knee_json, thigh: `[{"name": "IMU", "at": [40, 20]}]`), () => {
+    expect run_command("in.json --grid 20")
+      == CommandResult { stdout: medium_knee_linkage + ending }
   })
 }

@@ -4,7 +4,7 @@ import ./geometry {
 }
 import ./linkage { Link, Pivot, Position }
 import ./motion { Motion }
-import ./request { Plate, Request }
+import ./request { Mark, Plate, Request }
 import ./shape { Shape, corner_for }
 
 pub data Hole { pivot: Pivot, center: Point }
@@ -15,6 +15,7 @@ pub type Part {
   pub readonly holes: [Hole; 2],
   pub readonly shape: Shape,
   pub readonly is_plate: Bool,
+  pub readonly marks: List<Mark>,
 }
   claim @holes[0].pivot == @link.from and @holes[1].pivot == @link.to
   claim are_apart(@holes[0].center, @holes[1].center)
@@ -108,13 +109,18 @@ fn part_for(link: Link, motion: Motion, request: Request) -> Part {
     :first_bar | :other_bar => none
   }
 
-  var covered: List<Point> = [point(0.0, 0.0), from, to]
-  if plate is some(wanted) { covered.extend(wanted.covered_points()) }
+  var covered: List<Point> = [point(0.0, 0.0), from, to], marks = List<Mark>()
+  if plate is some(wanted) {
+    covered.extend(wanted.covered_points())
+    marks.extend(wanted.marks)
+  }
+
   Part {
     link,
     holes: [Hole { pivot: link.from, center: from }, Hole { pivot: link.to, center: to }],
     shape: Shape.around(covered, request.link_width / 2.0),
     is_plate: plate is not none,
+    marks,
   }
 }
 

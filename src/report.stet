@@ -2,6 +2,7 @@
 import ./geometry { Point, distance }
 import ./linkage { Link, Pivot }
 import ./motion { Motion, Poses }
+import ./parts { Part }
 import ./request { Request }
 import ./search { Tally }
 import ./stacking { Stack }
@@ -68,6 +69,22 @@ pub fn stacking_order(stack: Stack) -> Text {
   }
 
   text
+}
+
+// Says how far each mark is from its plate's holes. It ends the printout.
+pub fn mark_distances(parts: [Part]) -> Text {
+  var lines = ""
+  for part in parts {
+    for mark in part.marks {
+      from_holes = part.holes[..].map(hole => {
+        "{millimeters(distance(hole.center, mark.spot()))} mm from {hole.pivot.letter}"
+      })
+
+      lines.add("  {mark.name} on the {part.link.kind.name}, {from_holes.join(" and ")}\n")
+    }
+  }
+
+  if lines.is_empty() { "" } else { "Marks\n" + lines }
 }
 
 // Returns the point that all three poses turn about, if there is one.
