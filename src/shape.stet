@@ -1,5 +1,5 @@
 // The outline of a piece of cardboard: a convex polygon with a rounded margin.
-import ./geometry { Point, Pose, point }
+import ./geometry { Point, Pose, distance, point }
 
 // An upright rectangle.
 pub data Bounds { low: Point, high: Point }
@@ -20,6 +20,18 @@ pub fn Bounds.grown(self, margin: F64) -> Bounds {
 }
 
 pub fn Bounds.size(self) -> Point { @high - @low }
+
+pub fn Bounds.corners(self) -> [Point; 4] {
+  [@low, point(@high.x, @low.y), @high, point(@low.x, @high.y)]
+}
+
+// Returns the smallest rectangle that holds both.
+pub fn Bounds.joined(self, other: Bounds) -> Bounds {
+  Bounds { low: @low.min(other.low), high: @high.max(other.high) }
+}
+
+// It's 0 inside.
+pub fn Bounds.distance_to(self, spot: Point) -> F64 { distance(spot.max(@low).min(@high), spot) }
 
 // All the points within `margin` of a convex polygon, which may be just a line. Its corners run
 // counterclockwise.

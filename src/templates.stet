@@ -1,6 +1,7 @@
 // Draws the four links and their spacers full size on one sheet, to be cut out.
 import markup
 import ./geometry { Point, distance, has_direction, is_short, is_within, point, toward }
+import ./labels
 import ./linkage { Pivot }
 import ./parts { Part }
 import ./report { coordinates, millimeters }
@@ -162,6 +163,29 @@ fn markings(part: Part, hole_radius: HoleRadius) -> List<Html> {
   marks
 }
 
+// Draws each of the engineer's marks as a cross, with its name at the matching one of `name_spots`.
+fn draw_marks(part: Part, name_spots: [Point]) -> List<Html> {
+  var drawn = List<Html>()
+  for index, mark in part.marks {
+    cross = svg.cross(mark.spot(), labels.cross_reach, ink)
+    name = svg.text(name_spots[index], mark.name, labels.font)
+    drawn.push(svg.group("mark", point(0.0, 0.0), [cross, name]))
+  }
+
+  drawn
+}
+
+// A mark that runs over a plate's edge still has to keep off the captions and the other pieces.
+fn part_bounds(part: Part, name_spots: [Point]) -> Bounds {
+  var bounds = part.shape.bounds()
+  for index, mark in part.marks {
+    bounds =
+      bounds.joined(labels.cross_bounds(mark)).joined(labels.name_bounds(mark, name_spots[index]))
+  }
+
+  bounds
+}
+
 fn draw_part(part: Part, layer: Layer, hole_radius: HoleRadius, top_left: Point) -> Html {
   // A pivot's letter is only ever written beside that pivot's hole.
   claim before svg.text(spot, words, _) {
@@ -180,9 +204,11 @@ fn draw_part(part: Part, layer: Layer, hole_radius: HoleRadius, top_left: Point)
     svg.circle(hole.center, hole_radius, _) called and svg.text(_, hole.pivot.letter, _) called
   }
 
+  name_spots = labels.place_names(part, hole_radius)
   var drawn: List<Html> = [svg.outline(part.shape, cutting_pen)]
   drawn.extend(markings(part, hole_radius))
-  captioned("link", drawn, part.shape.bounds(), caption(part, layer), top_left)
+  drawn.extend(draw_marks(part, name_spots))
+  captioned("link", drawn, part_bounds(part, name_spots), caption(part, layer), top_left)
 }
 
 // The ring gets no letter, since each pivot letter is on just two pieces.
@@ -257,9 +283,11 @@ fn heading(paper: Str, hole_diameter: F64) -> Heading {
 pub fn draw(parts: [Part], stack: Stack, hole_diameter: Length) -> Text {
   heading_size = heading(Paper.a4.title, hole_diameter).size()
   diameter = stack.spacer_diameter
-  footprints = parts.map(
-    part => footprint(part.shape.bounds(), caption(part, stack.layer_of(part.link)))
-  ) + stack.spacers.map(spacer => footprint(spacer_bounds(diameter), spacer_caption(spacer)))
+  footprints = parts.map(part => {
+    bounds = part_bounds(part, labels.place_names(part, hole_diameter / 2.0))
+    footprint(bounds, caption(part, stack.layer_of(part.link)))
+  }) + stack.spacers.map(spacer => footprint(spacer_bounds(diameter), spacer_caption(spacer)))
+
   page = choose_page(footprints, heading_size)
   top = heading(page.title, hole_diameter)
   top_left = point(sheet.margin, -sheet.margin)

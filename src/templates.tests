@@ -1,7 +1,7 @@
 import ./geometry { Pose, direction }
 import ./linkage { Bar, Linkage }
 import ./motion
-import ./request { Plate, Request }
+import ./request { Mark, Plate, Request }
 import ./samples { knee }
 import ./search
 
@@ -175,7 +175,7 @@ fn Sizes.slid(self, radians: F64) -> Pose {
 }
 
 // Returns the parts of a rhombus. Its plates are as narrow as its bars, but lie at a tilt.
-fn Sizes.parts(self) -> [Part; 4] {
+fn Sizes.parts(self, marks: List<Mark> = []) -> [Part; 4] {
   tilt = F64(@tilt).to_radians()
   (start, end) = (point(0.0, 0.0), direction(tilt) * @length())
   linkage = Linkage {
@@ -184,7 +184,7 @@ fn Sizes.parts(self) -> [Part; 4] {
   }
 
   poses = [@slid(tilt + 1.0), @slid(tilt + 1.1), @slid(tilt + 1.2)]
-  bare = Plate { ..knee().shin, covers: [] }
+  bare = Plate { ..knee().shin, covers: [], marks }
   request = Request { ..knee(), thigh: bare, shin: bare, link_width: @width(), hole_diameter: 0.1 }
   parts.parts_of(motion.step_through(linkage, poses, 1.0), request)
 }
@@ -234,5 +234,73 @@ test "a hole distance never covers a letter, and stays on a link that has room" 
       expect apart.dot(along).abs() > half_width + reach
         or apart.cross(along).abs() > half_height + reach
     }
+  }
+}
+
+test "a mark is a cross and a name on its own plate, and not a hole" {
+  strap = Mark { name: "strap", at: [0.0, 100.0] }
+  cuffs: List<Mark> = [
+    Mark { name: "Cuff1", at: [-10.0, -50.0] },
+    Mark { name: "Cuff1", at: [10.0, -50.0] },
+  ]
+  request = Request {
+    ..knee(),
+    thigh: Plate { ..knee().thigh, marks: [strap] },
+    shin: Plate { ..knee().shin, marks: cuffs },
+  }
+
+  links = groups(knee_sheet(request), "link")
+  expect links.map(link => link.count(">strap<")) == [1, 0, 0, 0]
+  expect links.map(link => link.count(">Cuff1<")) == [0, 2, 0, 0]
+  expect links.all(link => link.count("<circle") == 2)
+  expect links[0].contains(`d="M-1.5,-100 1.5,-100 M0,-98.5 0,-101.5"`)
+  expect links[1].contains(`d="M-11.5,50 -8.5,50 M-10,51.5 -10,48.5"`)
+  expect links[1].contains(`d="M8.5,50 11.5,50 M10,51.5 10,48.5"`)
+}
+
+// Returns the space that some text inks. A fixed-width character is 0.6 of its font's size across,
+// and reaches from 0.24 below the line to 0.76 above it.
+fn inked(drawing: Str, name: Str) -> Bounds {
+  (spot, size) = (written_at(drawing, name), written_size(drawing, name))
+  half_width = 0.301 * size * F64(name.size)
+  Bounds { low: spot - point(half_width, 0.6 * size), high: spot + point(half_width, 0.4 * size) }
+}
+
+type NameSize = Int where 1 <= it <= 6
+type Shift = Int where -120 <= it <= 120
+
+// A mark that's within 12 mm of one of a plate's holes, where there's least room.
+data Nearby { name_size: NameSize, x: Shift, y: Shift }
+
+fn Nearby.mark(self) -> Mark {
+  Mark { name: "W".repeat(@name_size), at: [F64(@x) / 10.0, F64(@y) / 10.0] }
+}
+
+test "on a plate of the default sizes or wider, a name is beside its mark, and is never cut" (
+  nearby: Nearby,
+  tilt: Tilt,
+) {
+  // These are 16 mm wide with 4 mm or 2 mm holes, and 28 mm wide with 12 mm holes.
+  (hole, rim, web) = each((40, 300, 160), (20, 350, 180), (120, 400, 200))
+  sizes = Sizes { hole, rim, web, tilt }
+  mark = each(nearby.mark(), Nearby { ..nearby, x: 0, y: 0 }.mark())
+  plate = sizes.parts([mark])[0]
+  space = inked(draw_part(plate, 1, sizes.radius(), point(0.0, 0.0)).text(), mark.name)
+  expect 1.5 < space.distance_to(mark.spot()) < 1.5 * max(sizes.radius(), 1.5) + 1.2
+  expect space.corners().all(corner => plate.shape.polygon_distance(corner) < plate.shape.margin)
+  expect plate.holes.all(punched => space.distance_to(punched.center) > sizes.radius())
+}
+
+test "on a plate of any sizes, a mark is written, inside the room that the plate gets" (
+  nearby: Nearby,
+  sizes: Sizes,
+) {
+  (mark, top_left) = (nearby.mark(), point(0.0, 0.0))
+  plate = sizes.parts([mark])[0]
+  drawing = draw_part(plate, 1, sizes.radius(), top_left).text()
+  room = part_bounds(plate, labels.place_names(plate, sizes.radius()))
+  for space in [inked(drawing, mark.name), Bounds.of([mark.spot()]).grown(1.5)] {
+    expect space.corners().all(corner => room.distance_to(corner) < 0.001)
+    expect written_at(drawing, "D at {coordinates(plate.holes[1].center)}").y - 1.5 > space.high.y
   }
 }
