@@ -58,8 +58,9 @@
   link, where the outline may cut it if the link is under 3 mm wide, or under 10 mm wide with less
   than 25 mm of cardboard between its holes. On so short a link, a hole over 5 mm may cut it too.
 - A mark's name goes above, below or to one side of its cross, wherever it stays on the plate and
-  clear of the holes, and then of other writing and crosses. Earlier marks choose first. A name is
-  never shrunk, and one that runs over the edge gets room on the sheet.
+  clear of the holes, and then of other writing and crosses. For that it may go 2 mm farther out,
+  or as far as it takes to get past a hole. Earlier marks choose first. A name is never shrunk, and
+  one that runs over the edge gets room on the sheet.
 - A mark may be anywhere, even on a hole. Its cross is then punched out, but its name moves aside.
 - The templates go on the smallest of A4 to A0 that holds them upright, or else on a larger page.
   They're never scaled or split. The other two drawings are as large as their contents.

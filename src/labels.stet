@@ -12,6 +12,9 @@ pub const font = Font { size: 2.8, anchor: :middle, is_fixed_width: true }
 pub const cross_reach = 1.5
 const padding = 0.4
 
+// How much farther a name may go to get past other writing.
+const detour = 2.0
+
 // A name has to clear the line that's drawn along an edge or a hole.
 const cut_allowance = 0.2
 
@@ -43,16 +46,14 @@ fn spots_around(mark: Mark, room: F64) -> List<Point> {
   directions[..].map(direction => mark.spot() + direction.times(offset))
 }
 
-// Returns the spots to try, best first. Near a hole, a name may have to go farther to get past it.
+// Returns the spots to try, nearest first. A name may have to go farther to get past a hole.
 fn spots_for(mark: Mark, part: Part, hole_radius: F64) -> List<Point> {
-  close = spots_around(mark, cross_reach + padding)
+  var rooms: List<F64> = [cross_reach, cross_reach + detour]
   reach = hole_radius + cut_allowance + half_size(mark.name).x
   is_near_hole = part.holes.any(hole => distance(hole.center, mark.spot()) < reach)
-  if is_near_hole and hole_radius > cross_reach {
-    close + spots_around(mark, hole_radius + padding)
-  } else {
-    close
-  }
+  if is_near_hole and hole_radius > cross_reach { rooms.push(hole_radius) }
+  rooms.sort_by(room => room)
+  rooms.flat_map(room => spots_around(mark, room + padding))
 }
 
 // Whether cutting the part out or punching its holes would take away some of this space.
@@ -62,12 +63,29 @@ fn is_cut(space: Bounds, part: Part, hole_radius: F64) -> Bool {
     or part.holes.any(hole => space.distance_to(hole.center) < hole_radius + cut_allowance)
 }
 
-// Returns where the middle of each mark's name goes. If a name would be cut wherever it went, it's
-// still written.
-pub fn place_names(part: Part, hole_radius: F64) -> List<Point> {
-  part.marks.map(mark => {
-    spots = spots_for(mark, part, hole_radius)
-    best = spots.min_by(spot => is_cut(name_bounds(mark, spot), part, hole_radius))
-    best else panic("there are spots to try")
-  })
+// Returns the first spot where a mark's name isn't cut and covers nothing. If there's none, it's
+// better to cover something than to be cut off.
+fn place_name(mark: Mark, part: Part, hole_radius: F64, taken: [Bounds]) -> Point {
+  spots = spots_for(mark, part, hole_radius)
+  uncut = spots.filter(spot => not is_cut(name_bounds(mark, spot), part, hole_radius))
+  choices = if uncut.is_empty() { spots } else { uncut }
+  for spot in choices {
+    space = name_bounds(mark, spot)
+    if not taken.any(other => other.overlaps(space)) { return spot }
+  }
+
+  choices[0]
+}
+
+// Returns where the middle of each mark's name goes, given the `writing` that's already on the
+// part.
+pub fn place_names(part: Part, hole_radius: F64, writing: [Bounds]) -> List<Point> {
+  var taken = part.marks.map(cross_bounds) + writing, spots = List<Point>()
+  for mark in part.marks {
+    spot = place_name(mark, part, hole_radius, taken)
+    taken.push(name_bounds(mark, spot))
+    spots.push(spot)
+  }
+
+  spots
 }

@@ -30,7 +30,14 @@ pub fn Bounds.joined(self, other: Bounds) -> Bounds {
   Bounds { low: @low.min(other.low), high: @high.max(other.high) }
 }
 
-// It's 0 inside.
+pub fn Bounds.overlaps(self, other: Bounds) -> Bool {
+  @low.x < other.high.x
+    and other.low.x < @high.x
+    and @low.y < other.high.y
+    and other.low.y < @high.y
+}
+
+// Returns how far a point is from the rectangle. It's 0 inside.
 pub fn Bounds.distance_to(self, spot: Point) -> F64 { distance(spot.max(@low).min(@high), spot) }
 
 // All the points within `margin` of a convex polygon, which may be just a line. Its corners run

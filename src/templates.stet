@@ -74,13 +74,16 @@ fn captioned(
   svg.group(name, top_left - corner, drawn)
 }
 
+const x_label_spot = point(6.2, 0.0)
+const y_label_spot = point(0.0, 6.8)
+
 // Marks a plate's origin and the directions of its x and y.
 fn axes() -> Html {
   font = Font { size: 2.2, color: pencil.color, anchor: :middle }
   svg.group("axes", point(0.0, 0.0), [
     svg.line([point(5.0, 0.0), point(0.0, 0.0), point(0.0, 5.0)], pencil),
-    svg.text(point(6.2, 0.0), "x", font),
-    svg.text(point(0.0, 6.8), "y", font),
+    svg.text(x_label_spot, "x", font),
+    svg.text(y_label_spot, "y", font),
   ])
 }
 
@@ -140,16 +143,22 @@ fn distance_lift(part: Part, hole_radius: HoleRadius) -> F64 {
   (part.shape.margin - distance_font.size / 2.0).clamp(0.0, above_letters)
 }
 
+// Returns where the middle of the hole distance goes, and the direction that it reads in.
+fn place_distance(part: Part, hole_radius: HoleRadius) -> (Point, Point) {
+  (from, to) = (part.holes[0].center, part.holes[1].center)
+  reading = reading_direction(toward(from, to))
+  (from.mix(to, 0.5) + reading.perpendicular() * distance_lift(part, hole_radius), reading)
+}
+
 // The letters and the distance go on the part if they fit, so that they stay with it once it's cut.
 fn markings(part: Part, hole_radius: HoleRadius) -> List<Html> {
   (from, to) = (part.holes[0].center, part.holes[1].center)
   proof geometry.has_both_directions(from, to)
-  reading = reading_direction(toward(from, to))
+  (distance_spot, reading) = place_distance(part, hole_radius)
   font = Font { ..distance_font, degrees: reading.y.atan2(reading.x).to_degrees() }
-  lift = reading.perpendicular() * distance_lift(part, hole_radius)
   var marks: List<Html> = [
     svg.line([from, to], Pen { ..pencil, is_dashed: true }),
-    svg.text(from.mix(to, 0.5) + lift, hole_distance(part), font),
+    svg.text(distance_spot, hole_distance(part), font),
   ]
   for index, hole in part.holes {
     marks.push(svg.circle(hole.center, hole_radius, ink))
@@ -161,6 +170,32 @@ fn markings(part: Part, hole_radius: HoleRadius) -> List<Html> {
 
   if part.is_plate { marks.push(axes()) }
   marks
+}
+
+// Returns rectangles that cover a plate's axes, its letters and its hole distance.
+fn writing_on(plate: Part, hole_radius: HoleRadius) -> List<Bounds> {
+  proof geometry.has_both_directions(plate.holes[0].center, plate.holes[1].center)
+  var spaces =
+    [x_label_spot, y_label_spot][..].map(end => Bounds.of([point(0.0, 0.0), end]).grown(1.2))
+  for index, hole in plate.holes {
+    letter =
+      place_letter(hole.center, plate.holes[1 - index].center, hole_radius, plate.shape.margin)
+    spaces.push(Bounds.of([letter.spot]).grown(letter_reach * letter.scale))
+  }
+
+  // The distance may be tilted, so each of its characters gets a square.
+  (middle, reading) = place_distance(plate, hole_radius)
+  count = hole_distance(plate).size
+  for index in 0..count {
+    along = (F64(index) - F64(count - 1) / 2.0) * distance_font.width_of("0")
+    spaces.push(Bounds.of([middle + reading * along]).grown(distance_font.size / 2.0))
+  }
+
+  spaces
+}
+
+fn place_names(part: Part, hole_radius: HoleRadius) -> List<Point> {
+  labels.place_names(part, hole_radius, writing_on(part, hole_radius))
 }
 
 // Draws each of the engineer's marks as a cross, with its name at the matching one of `name_spots`.
@@ -204,7 +239,7 @@ fn draw_part(part: Part, layer: Layer, hole_radius: HoleRadius, top_left: Point)
     svg.circle(hole.center, hole_radius, _) called and svg.text(_, hole.pivot.letter, _) called
   }
 
-  name_spots = labels.place_names(part, hole_radius)
+  name_spots = place_names(part, hole_radius)
   var drawn: List<Html> = [svg.outline(part.shape, cutting_pen)]
   drawn.extend(markings(part, hole_radius))
   drawn.extend(draw_marks(part, name_spots))
@@ -284,7 +319,7 @@ pub fn draw(parts: [Part], stack: Stack, hole_diameter: Length) -> Text {
   heading_size = heading(Paper.a4.title, hole_diameter).size()
   diameter = stack.spacer_diameter
   footprints = parts.map(part => {
-    bounds = part_bounds(part, labels.place_names(part, hole_diameter / 2.0))
+    bounds = part_bounds(part, place_names(part, hole_diameter / 2.0))
     footprint(bounds, caption(part, stack.layer_of(part.link)))
   }) + stack.spacers.map(spacer => footprint(spacer_bounds(diameter), spacer_caption(spacer)))
 

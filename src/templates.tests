@@ -286,7 +286,7 @@ test "on a plate of the default sizes or wider, a name is beside its mark, and i
   mark = each(nearby.mark(), Nearby { ..nearby, x: 0, y: 0 }.mark())
   plate = sizes.parts([mark])[0]
   space = inked(draw_part(plate, 1, sizes.radius(), point(0.0, 0.0)).text(), mark.name)
-  expect 1.5 < space.distance_to(mark.spot()) < 1.5 * max(sizes.radius(), 1.5) + 1.2
+  expect 1.5 < space.distance_to(mark.spot()) < 1.5 * max(sizes.radius(), 3.5) + 1.2
   expect space.corners().all(corner => plate.shape.polygon_distance(corner) < plate.shape.margin)
   expect plate.holes.all(punched => space.distance_to(punched.center) > sizes.radius())
 }
@@ -298,9 +298,76 @@ test "on a plate of any sizes, a mark is written, inside the room that the plate
   (mark, top_left) = (nearby.mark(), point(0.0, 0.0))
   plate = sizes.parts([mark])[0]
   drawing = draw_part(plate, 1, sizes.radius(), top_left).text()
-  room = part_bounds(plate, labels.place_names(plate, sizes.radius()))
+  room = part_bounds(plate, place_names(plate, sizes.radius()))
   for space in [inked(drawing, mark.name), Bounds.of([mark.spot()]).grown(1.5)] {
     expect space.corners().all(corner => room.distance_to(corner) < 0.001)
     expect written_at(drawing, "D at {coordinates(plate.holes[1].center)}").y - 1.5 > space.high.y
   }
+}
+
+type Percent = Int where 0 <= it <= 100
+
+test "on a roomy plate, a name keeps off the letters, the hole distance and the axes" (
+  nearby: Nearby,
+  share: Percent,
+  tilt: Tilt,
+) {
+  // This is 44 mm wide, and is drawn with 4 mm holes, 80 mm apart. The mark is anywhere along it.
+  sizes = Sizes { hole: 400, rim: 100, web: 400, tilt }
+  along = direction(F64(tilt).to_radians())
+  spot = nearby.mark().spot() / 2.0 + along * (0.8 * F64(share))
+  mark = Mark { ..nearby.mark(), at: [spot.x, spot.y] }
+  plate = sizes.parts([mark])[0]
+  drawing = draw_part(plate, 1, 2.0, point(0.0, 0.0)).text()
+  space = inked(drawing, mark.name)
+  for words in ["A", "D", "x", "y"] {
+    expect space.distance_to(written_at(drawing, words)) > letter_radius(drawing, words)
+  }
+
+  for step in -5..=5 {
+    expect space.distance_to(written_at(drawing, "80.00 mm") + along * (1.2 * F64(step))) > 1.0
+    for axis in [point(0.5, 0.0), point(0.0, 0.5)] {
+      expect space.distance_to(axis * F64(step + 5)) > 0.0
+    }
+  }
+}
+
+test "the names of marks that are close together keep off each other and the crosses" {
+  (x, y) = each((0.0, 0.0), (4.0, 0.0), (0.0, 4.0), (0.0, -4.0), (3.0, 3.0))
+  marks: List<Mark> = [
+    Mark { name: "first", at: [0.0, 80.0] },
+    Mark { name: "second", at: [x, 80.0 + y] },
+  ]
+  request = Request { ..knee(), thigh: Plate { ..knee().thigh, marks } }
+  thigh = groups(knee_sheet(request), "link")[0]
+  (first, second) = (inked(thigh, "first"), inked(thigh, "second"))
+  expect first.low.y > second.high.y
+    or second.low.y > first.high.y
+    or first.low.x > second.high.x
+    or second.low.x > first.high.x
+  for mark in marks {
+    expect first.distance_to(mark.spot()) > 1.5 and second.distance_to(mark.spot()) > 1.5
+  }
+}
+
+test "on a crowded plate, a name still isn't cut" {
+  // Each mark is hemmed in by a hole, its letter, the axes, and the edge or the hole distance.
+  (sizes, x, y) = each(
+    (Sizes { hole: 40, rim: 400, web: 400, tilt: 0 }, -1.25, 0.0),
+    (Sizes { hole: 400, rim: 100, web: 40, tilt: 11 }, 3.887, 1.206),
+    (Sizes { hole: 400, rim: 100, web: 40, tilt: 19 }, 3.455, 2.722),
+  )
+  mark = Mark { name: "WWWWW", at: [x, y] }
+  plate = sizes.parts([mark])[0]
+  space = inked(draw_part(plate, 1, 2.0, point(0.0, 0.0)).text(), mark.name)
+  expect space.distance_to(mark.spot()) < 6.0 and space.distance_to(plate.holes[0].center) > 2.0
+  expect space.corners().all(corner => plate.shape.polygon_distance(corner) < plate.shape.margin)
+}
+
+test "the name of a mark that's on a pivot's letter goes past that letter" {
+  mark = Mark { name: each("W", "WWWWWW"), at: [0.0, each(-3.1, -4.6)] }
+  plate = Sizes { hole: 400, rim: 100, web: 400, tilt: 0 }.parts([mark])[0]
+  drawing = draw_part(plate, 1, 2.0, point(0.0, 0.0)).text()
+  expect inked(drawing, mark.name).distance_to(written_at(drawing, "A"))
+    > letter_radius(drawing, "A")
 }
