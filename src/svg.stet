@@ -80,11 +80,11 @@ pub fn Font.width_of(self, words: Str) -> F64 { F64(words.char_count()) * @size 
 pub fn text(at: Point, words: Str, font: Font = Font {}) -> Html {
   weight = if font.is_bold { "bold" } else { "normal" }
   place = "translate({xy(at)}) rotate({number(-font.degrees)})"
-  line: Html = """
-    <text transform="{place}" y="{number(font.size * 0.36)}" font-size="{number(font.size)}" font-weight="{weight}" fill="{font.color}" text-anchor="{font.anchor.name}">{words}</text>
+  family: Str? = if font.is_fixed_width { "monospace" } else { none }
+  """
+    <text transform="{place}" y="{number(font.size * 0.36)}" font-size="{number(font.size)}" font-weight="{weight}" font-family="{family}" fill="{font.color}" text-anchor="{font.anchor.name}">{words}</text>
 
     """
-  if font.is_fixed_width { "<g font-family=\"monospace\">\n{line}</g>\n" } else { line }
 }
 
 pub fn group(name: Str, shift: Point, contents: [Html]) -> Html {

@@ -10,3 +10,11 @@ test "a bar's outline has round ends" {
   bar = Shape.around([point(0.0, 0.0), point(30.0, 0.0)], 8.0)
   expect outline(bar, ink).text().contains(`d="M0,8 L30,8 A8,8 0 0 0 30,-8 L0,-8 A8,8 0 0 0 0,8 Z"`)
 }
+
+test "text only names a typeface if it's of fixed width" {
+  origin = point(0.0, 0.0)
+  expect text(origin, "P", Font { is_fixed_width: true })
+    .text()
+    .contains(` font-family="monospace" `)
+  expect text(origin, "P").text().contains(` font-weight="normal" fill=`)
+}
