@@ -33,8 +33,17 @@ def words_in(group):
     return {text.text: points_in(text.get("transform"))[0] for text in group.iter(SVG + "text")}
 
 
+def name_corners(text):
+    """Returns the corners of a mark's name, whose characters are each 0.6 of their size across."""
+    assert text.get("text-anchor") == "middle" and text.get("transform").endswith("rotate(0)")
+    size, line = float(text.get("font-size")), points_in(text.get("transform"))[0] - 1j * float(text.get("y"))
+    return [line + size * complex(x * len(text.text), y) for x in (-0.301, 0.301) for y in (-0.24, 0.76)]
+
+
 def inked(element):
-    """Returns the points of every path and circle in an element, where its groups have shifted them to."""
+    """Returns the points of every path, circle and mark's name in an element, where its groups have put them."""
+    if element.tag == SVG + "text" and element.get("font-family") == "monospace":
+        return name_corners(element)
     if element.tag == SVG + "circle":
         return [center_of(element) + float(element.get("r")) * way for way in (1, 1j, -1, -1j)]
     if element.tag == SVG + "path":
@@ -202,8 +211,38 @@ def check_stack(request, summary, links, steps):
         assert -0.01 < min(gaps) - float(clear) < 0.02, (pin, layer, min(gaps))
 
 
+def check_marks(request, summary, links):
+    """Finds each mark on its plate, and measures it from the holes with a ruler."""
+    _, heading, rest = summary.partition("Marks\n")
+    lines, margin = rest.splitlines(), request.get("link_width", 16) / 2
+    count = sum(len(request[plate].get("marks", [])) for plate in ("thigh", "shin"))
+    assert len(lines) == count == len(open_drawing("templates", "mark")) and bool(heading) == (count > 0)
+    assert open_drawing("poses", "mark") == open_drawing("sweep", "mark") == []
+
+    for plate, letters in [("thigh", "AD"), ("shin", "BC")]:
+        [link] = [link for link in open_drawing("templates", "link") if set(letters) <= set(words_in(link))]
+        holes, outline = links[letters]
+        drawn = link.findall(SVG + "g[@class='mark']")
+        for mark, group in zip(request[plate].get("marks", []), drawn, strict=True):
+            (cross, name), spot = group, complex(*mark["at"])
+            left, right, low, high = points_in(cross.get("d"))
+            assert group.get("transform") == "translate(0,0)" and name.text == mark["name"]
+            assert abs((left + right) / 2 - spot) < 0.002 and abs((low + high) / 2 - spot) < 0.002
+            assert past_outline(outline, margin, spot) < -margin + 0.01, mark
+
+            ruler = " and ".join(rf"([\d.]+) mm from {letter}" for letter in letters)
+            printed = re.fullmatch(f"  {name.text} on the {plate}, {ruler}", lines.pop(0))
+            for letter, length in zip(letters, printed.groups()):
+                assert abs(abs((left + right) / 2 - holes[letter]) - float(length)) < 0.007, mark
+
+            assert min(abs(corner - spot) for corner in name_corners(name)) < 7, mark
+            if margin >= 8:
+                assert all(past_outline(outline, margin, corner) < 0 for corner in name_corners(name)), mark
+
+
 def check_drawings(request, summary):
     links = cut_out(request, summary)
+    check_marks(request, summary, links)
     length = {name: abs(holes[name[0]] - holes[name[1]]) for name, (holes, _) in links.items()}
     thigh, shin = links["AD"][0], links["BC"][0]
     assert all(allows(request["thigh"], hole) for hole in thigh.values())
@@ -279,6 +318,15 @@ def random_request(rng, scale):
     return {"poses": poses, "thigh": plate(), "shin": plate(), "min_joint_angle": rng.choice([5, 15])}
 
 
+def with_marks(request, rng, count, reach):
+    def mark():
+        name = "".join(rng.choices("WMgjl0123abcd", k=rng.randint(1, 6)))
+        return {"name": name, "at": [rng.uniform(-reach, reach), rng.uniform(-reach, reach)]}
+
+    plates = {plate: {**request[plate], "marks": [mark() for _ in range(count)]} for plate in ("thigh", "shin")}
+    return {**request, **plates}
+
+
 knee = json.loads((Path(__file__).parent / "../examples/knee.json").read_text())
 assert is_designed(knee, 40)
 assert is_designed({**knee, "poses": knee["poses"][::-1], "link_width": 5}, 80)
@@ -304,3 +352,12 @@ rng = random.Random(1)
 for scale, count in [(1, 16), (10_000, 6)]:
     designed = sum(is_designed(random_request(rng, scale), 14) for _ in range(count))
     assert designed >= count // 3, f"only {designed} of {count} requests had a linkage"
+
+# Marks widen the plates. On the narrowest, their names may run over the edge.
+for scale, width in [(1, 16), (1, 4.5), (10_000, 16)]:
+    requests = [with_marks(random_request(rng, scale), rng, 3, 99 * scale) for _ in range(6)]
+    designed = sum(is_designed({**request, "link_width": width}, 14) for request in requests)
+    assert designed >= 2, f"only {designed} of 6 requests with marks had a linkage"
+
+# Nothing limits how many marks there are.
+assert is_designed(with_marks(knee, rng, 2000, 9), 8)
