@@ -140,6 +140,11 @@ pub fn parts_of(motion: Motion, request: Request) -> [Part; 4] {
   claim result[0].link == :thigh and result[0].has_holes_at(first.fixed, other.fixed)
   claim result[1].link == :shin and result[1].has_holes_at(first.attachment, other.attachment)
 
+  // Each plate has its own marks, in order, and the bars have none.
+  claim identical(result[0].marks, request.thigh.marks)
+    and identical(result[1].marks, request.shin.marks)
+  claim result[2].marks.is_empty() and result[3].marks.is_empty()
+
   // Each part's holes are as far apart as the search made sure of, and as the summary says.
   claim every part in result {
     measures(part.holes[0].center, part.holes[1].center, motion.hole_distance(part.link))

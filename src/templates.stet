@@ -34,6 +34,9 @@ fn hole_distance(part: Part) -> Text {
 }
 
 fn caption(part: Part, layer: Layer) -> List<Text> {
+  // No line of it can be taken for a pivot's letter.
+  claim every line in result { line.size > 1 }
+
   var lines: List<Text> = ["{part.link.label()}: {hole_distance(part)}", "in layer {layer}"]
   if part.is_plate {
     for hole in part.holes {
@@ -237,6 +240,11 @@ fn draw_part(part: Part, layer: Layer, hole_radius: HoleRadius, top_left: Point)
   // Both holes are drawn where the part has them, and both get their letters.
   claim every hole in part.holes {
     svg.circle(hole.center, hole_radius, _) called and svg.text(_, hole.pivot.letter, _) called
+  }
+
+  // Each mark gets a cross where the request puts it, and its name is written.
+  claim every mark in part.marks {
+    svg.cross(point(mark.at[0], mark.at[1]), _, _) called and svg.text(_, mark.name, _) called
   }
 
   name_spots = place_names(part, hole_radius)
