@@ -44,3 +44,54 @@ Each of these is allowed by README.md or NOTES.md, but could hurt. "The knee" is
    and doesn't say so.
 7. **A failed save leaves one design's templates beside another's sweep.** I saw it with a folder in
    the place of poses.svg. It exits with 3, but nothing in the drawings shows the mix.
+
+## 2027-01-07, second review, of a82014f
+**No bug found,** but limit 1 below is much worse than the first review measured: a hinge that's
+stacked as told can lock before its third pose.
+
+### What I tried
+- 80,000 knees and slides, in search of linkages with few checked steps. I moved 14,000 of them
+  through 600 steps each. The overshoot never went more than 0.01° past its limit, but see limit 1.
+- 5,000 knees mirrored for the other leg, run backward, and with whole turns added to their angles.
+  Each gave the same exit code and flattest angle every way.
+- 600 requests without marks, against a build from before marks. Printouts and drawings were the same,
+  byte for byte. The 24 given cases pass too.
+- 1,449 drawings in a browser, measuring the text as it's really set. None left its page. A few labels
+  overlap: "B3" and "C1" in poses.svg, a long name and the hole distance on a tight plate, and an
+  axis's "y" and the caption when `link_width` is 6 to 12.
+- The printed size, area and outward error of 200 sweeps, against my own measurements. They agree.
+- Following the advice after "no linkage", the example at every grid from 2 to 61, nearly equal
+  poses, huge angles, 21 more odd lists of marks, two runs at once, and a kill while saving.
+
+### For the owner to decide
+README.md or NOTES.md allows each of these, or makes no promise about it.
+
+1. **The shin plate can pass right through a pin that's called clear.** This request has the default
+   sizes and grid, and no `layers`:
+
+       {"poses": [{"x": 0, "y": 0, "angle": 0}, {"x": -1.2, "y": -3.1, "angle": -30},
+                  {"x": 3, "y": 0.2, "angle": -60}],
+        "thigh": {"regions": [{"shape": "box", "x": [-250, 250], "y": [-250, 250]}]},
+        "shin": {"regions": [{"shape": "box", "x": [-30, 30], "y": [-30, 30]}], "covers": [[0, -300]]},
+        "min_joint_angle": 5}
+
+   It prints "It reaches the three poses in order" and "on pin A in layer 3, 7.08 mm clear". But the
+   shin plate is on one side of pin A in pose 2, and on the other in pose 3. Measured on the saved
+   templates, it hits the spacer at -53°, and at -56° the pin is 8 mm inside it. So the hinge can't
+   reach pose 3 in that order. The same linkage moves freely as thigh, bar, bar, shin.
+
+   Bar AB is long and hardly turns, so the 60° swing gets just 8 checked steps. Among knees like this
+   one, a spacer hit something in 115 of 1,435 with `layers` thigh, bar, shin, bar, and in 1 of 1,447
+   without `layers`. One was called 26.71 mm clear. I don't count it as a bug only because the ticket
+   for stacking accepts that gaps are measured at the checked steps alone. Should a step also limit
+   how far the shin moves?
+2. **Two runs that save in one folder can mix their drawings, and both exit with 0.** Run the knee
+   with `min_hole_distance` 30 and 20 at once, at `--grid 20`. In 35 of 60 tries the folder had
+   drawings of both designs. README.md only warns of a run that's stopped or exits with 3.
+3. **A finer grid can lose a linkage.** With `min_joint_angle` 36, the knee has one at `--grid 32`,
+   36.8° from flat. At 40 it has none, and says to try a finer grid. At 50 it still has none. README.md
+   only says that a finer grid may do better. Should it say that it may also do worse?
+4. **A search in which nothing can be stacked can take 40 s at the default grid,** with no sign of
+   progress. Give the poses (0, 0, 0°), (20, 10, 0°) and (30, 30, 0°), a box of ±200 mm on each plate,
+   `min_joint_angle` 10, `layers` bar, thigh, shin, bar, and `link_width` 60. At the default width it
+   takes 1.2 s, so that's 33 times as long, where README.md says twenty.
