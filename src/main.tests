@@ -745,3 +745,115 @@ test "a mark that's in a spacer's way changes the order of the layers" with scen
       == CommandResult { stdout: medium_knee_linkage + ending }
   })
 }
+
+// Bar AB is long and hardly turns, so the shin moves far between two checked steps.
+fn long_knee(fields: Str) -> Text {
+  poses = `{"x": 0, "y": 0, "angle": 0}, {"x": -1.2, "y": -3.1, "angle": -30}, `
+    + `{"x": 3, "y": 0.2, "angle": -60}`
+  thigh = `{"regions": [{"shape": "box", "x": [-250, 250], "y": [-250, 250]}]}`
+  shin = `{"regions": [{"shape": "box", "x": [-30, 30], "y": [-30, 30]}], "covers": [[0, -300]]}`
+  "\{\"poses\": [{poses}], \"thigh\": {thigh}, \"shin\": {shin}, \"min_joint_angle\": 5{fields}}"
+}
+
+test "an order isn't chosen if the shin plate hits a pin between two steps" with scenarios {
+  summary = """
+    Hole distances
+      Thigh plate AD   209.61 mm
+      Bar AB           318.66 mm
+      Shin plate BC     27.71 mm
+      Bar DC           226.33 mm
+    Pivots
+      A  on the thigh at (-237.50, -162.50)  at least 39.6° from flat
+      B  on the shin at (17.19, 29.01)       at least 38.9° from flat
+      C  on the shin at (-10.50, 30.00)      at least 41.8° from flat
+      D  on the thigh at (-30.49, -195.45)   at least 85.1° from flat
+    It reaches the three poses in order. Over 8 checked steps, its flattest joint is 38.9° from flat.
+    Layers, from the bottom
+      1  Thigh plate AD
+      2  Bar AB
+      3  Bar DC
+      4  Shin plate BC
+    Spacers, 10.00 mm across
+      on pin D in layer 2, 120.79 mm clear
+      on pin B in layer 3, 5.47 mm clear
+
+    """
+  with_request(long_knee(""), () => {
+    expect run_command("in.json") == CommandResult { stdout: summary }
+  })
+}
+
+test "a linkage isn't chosen if the given layers hit a pin between two steps" with scenarios {
+  summary = """
+    Hole distances
+      Thigh plate AD   215.78 mm
+      Bar AB           343.45 mm
+      Shin plate BC     25.90 mm
+      Bar DC           256.05 mm
+    Pivots
+      A  on the thigh at (-250.00, -187.50)  at least 43.3° from flat
+      B  on the shin at (15.89, 29.91)       at least 38.5° from flat
+      C  on the shin at (-10.01, 29.57)      at least 44.5° from flat
+      D  on the thigh at (-37.50, -225.00)   at least 86.1° from flat
+    It reaches the three poses in order. Over 8 checked steps, its flattest joint is 38.5° from flat.
+    Layers, from the bottom
+      1  Thigh plate AD
+      2  Bar DC
+      3  Shin plate BC
+      4  Bar AB
+    Spacers, 10.00 mm across
+      on pin A in layer 2, 202.29 mm clear
+      on pin A in layer 3, 0.16 mm clear
+
+    """
+  with_request(long_knee(`, "layers": ["thigh", "bar", "shin", "bar"]`), () => {
+    expect run_command("in.json") == CommandResult { stdout: summary }
+  })
+}
+
+// This has one linkage. Pin C comes nearest to the thigh plate between two checked steps.
+fn grazing_knee(link_width: F64) -> Text {
+  poses = `{"x": 0, "y": 0, "angle": 0}, {"x": -5.6, "y": 0.8, "angle": 16.8}, `
+    + `{"x": -15.6, "y": 6.5, "angle": 40.7}`
+  thigh = `{"regions": [{"shape": "box", "x": [-300, 300], "y": [-300, 300]}]}`
+  shin = `{"regions": [{"shape": "box", "x": [-31, -31], "y": [-6, -6]}, `
+    + `{"shape": "box", "x": [29, 29], "y": [-8, -8]}]}`
+  limits = `"min_joint_angle": 0.1, "layers": ["bar", "thigh", "shin", "bar"], "link_width": `
+  "\{\"poses\": [{poses}], \"thigh\": {thigh}, \"shin\": {shin}, {limits}{link_width}}"
+}
+
+test "a spacer that only rubs between two steps is counted" with scenarios {
+  with_request(grazing_knee(27.4), () => {
+    run = run_command("in.json")
+    expect run.exit_code == 1 and run.stdout == ""
+    expect run.stderr.contains("  1 would run into a spacer\n")
+  })
+}
+
+test "the gap that's printed is the least of the whole motion" with scenarios {
+  summary = """
+    Hole distances
+      Thigh plate AD   124.37 mm
+      Bar AB           129.89 mm
+      Shin plate BC     60.03 mm
+      Bar DC            89.59 mm
+    Pivots
+      A  on the thigh at (-155.85, 29.80)    at least 13.3° from flat
+      B  on the shin at (-31.00, -6.00)      at least 14.0° from flat
+      C  on the shin at (29.00, -8.00)       at least 4.0° from flat
+      D  on the thigh at (-54.04, -41.63)    at least 57.0° from flat
+    It reaches the three poses in order. Over 8 checked steps, its flattest joint is 4.0° from flat.
+    Layers, from the bottom
+      1  Bar DC
+      2  Thigh plate AD
+      3  Shin plate BC
+      4  Bar AB
+    Spacers, 15.00 mm across
+      on pin C in layer 2, 0.87 mm clear
+      on pin A in layer 3, 109.38 mm clear
+
+    """
+  with_request(grazing_knee(26.0), () => {
+    expect run_command("in.json") == CommandResult { stdout: summary }
+  })
+}
