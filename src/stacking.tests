@@ -1,4 +1,4 @@
-import ./geometry { Point }
+import ./geometry { Point, point }
 import ./linkage { Kind }
 import ./request { Plate }
 import ./samples { Dimensions, knee, parallelogram }
@@ -94,8 +94,55 @@ fn reached_by(link: Link, step: Position, request: Request) -> List<Point> {
   covered + [step.at(link.from), step.at(link.to)]
 }
 
-fn plain_stack(order: Order, checked: Motion, request: Request) -> Stack {
-  diameter = request.spacer_width()
+// A sample's whole motion, in which bar AB turns from one angle to another.
+data Swing { sizes: Dimensions, from: F64, to: F64, is_flipped: Bool }
+
+fn Swing.checked(self) -> Motion? {
+  poses = try @sizes.poses([@from, (@from + @to) / 2.0, @to], @is_flipped)
+  motion.step_through(@sizes.linkage(), poses, 1.0) catch _ { return none }
+}
+
+fn Swing.position(self, share: F64) -> Position {
+  pose = @sizes.pose(@from + (@to - @from) * share, @is_flipped) else panic("can't close")
+  c = pose.origin + pose.x_axis * @sizes.shin
+  Position { a: point(0.0, 0.0), b: pose.origin, c, d: point(@sizes.thigh, 0.0) }
+}
+
+// Returns the least that a measure gets. It takes short steps, and then closes in on each dip.
+fn Swing.least(self, measure: fn(Position) -> F64) -> F64 {
+  values = List.filled_by(101, i => measure(@position(F64(i) / 100.0)))
+  var least = F64.infinity()
+  for i, value in values {
+    least = min(least, value)
+    if (i > 0 and values[i - 1] < value + 1e-9) or (i < 100 and values[i + 1] < value) { continue }
+    var low = F64(max(i - 1, 0)) / 100.0, high = F64(min(i + 1, 100)) / 100.0
+    for _ in 0..50 {
+      (left, right) = (low + (high - low) / 3.0, high - (high - low) / 3.0)
+      if measure(@position(left)) < measure(@position(right)) { high = right } else { low = left }
+    }
+
+    least = min(least, measure(@position(low)))
+  }
+
+  least
+}
+
+// How near each pin comes to the edge of each link that it isn't on.
+type Approaches = Map<(Pivot, Link), F64>
+
+fn Swing.approaches(self, request: Request) -> Approaches {
+  var approaches = Approaches()
+  for link in Link.all {
+    for pin in Pivot.all.filter(pin => pin != link.from and pin != link.to) {
+      nearest = @least(now => to_hull(now.at(pin), reached_by(link, now, request)))
+      approaches[(pin, link)] = nearest - request.link_width / 2.0
+    }
+  }
+
+  approaches
+}
+
+fn plain_stack(order: Order, swing: Swing, approaches: Approaches, diameter: F64) -> Stack {
   var spacers = List<Spacer>()
   for pin in Pivot.all {
     ends = [1, 2, 3, 4][..].filter(layer => [order[layer - 1].from, order[layer - 1].to].has(pin))
@@ -104,16 +151,13 @@ fn plain_stack(order: Order, checked: Motion, request: Request) -> Stack {
 
   spacers.sort_by(spacer => spacer.layer)
   measured = spacers.map(spacer => {
-    var gap = F64.infinity()
-    for step in checked.steps {
-      center = step.at(spacer.pin)
-      to_link = to_hull(center, reached_by(order[spacer.layer - 1], step, request))
-      gap = min(gap, to_link - request.link_width / 2.0 - diameter / 2.0)
-      for other in spacers.filter(
-        other => other.layer == spacer.layer and other.pin != spacer.pin
-      ) {
-        gap = min(gap, (step.at(other.pin) - center).length() - diameter)
-      }
+    to_link = approaches.get((spacer.pin, order[spacer.layer - 1])) else panic("it's on that link")
+    var gap = to_link - diameter / 2.0
+    for other in spacers.filter(other => other.layer == spacer.layer and other.pin != spacer.pin) {
+      gap = min(
+        gap,
+        swing.least(now => (now.at(other.pin) - now.at(spacer.pin)).length()) - diameter,
+      )
     }
 
     Spacer { ..spacer, gap }
@@ -122,7 +166,8 @@ fn plain_stack(order: Order, checked: Motion, request: Request) -> Stack {
   Stack { order, spacer_diameter: diameter, spacers: measured }
 }
 
-fn plain_best_stack(checked: Motion, request: Request) -> Stack? {
+fn plain_best_stack(swing: Swing, request: Request) -> Stack? {
+  approaches = swing.approaches(request)
   var ranked = List<(Int, F64, Int)>(), stacks = Map<Int, Stack>()
   for number in 0..256 {
     digits = [number / 64, number / 16 % 4, number / 4 % 4, number % 4]
@@ -130,7 +175,7 @@ fn plain_best_stack(checked: Motion, request: Request) -> Stack? {
     order = [Link.all[digits[0]], Link.all[digits[1]], Link.all[digits[2]], Link.all[digits[3]]]
     if request.layers is some(kinds) and order[..].map(link => link.kind) != kinds[..] { continue }
 
-    stack = plain_stack(order, checked, request)
+    stack = plain_stack(order, swing, approaches, request.spacer_width())
     least = stack.spacers.map(spacer => spacer.gap).min() else panic("no spacers")
     hundredths = (least * 100.0 + 1e-4).floor()
     if hundredths >= 0.0 { ranked.push((stack.spacers.size, -hundredths, number)) }
@@ -148,8 +193,8 @@ type Width = Int where 5 <= it <= 20
 type Start = Int where 20 <= it <= 140
 type Choice = Int where 0 <= it < 24
 
-fn covering(covers: Covers) -> Plate {
-  Plate { ..knee().shin, covers: covers.map(((x, y)) => [F64(x), F64(y)]) }
+fn covering(covers: Covers, scale: Int = 1) -> Plate {
+  Plate { ..knee().shin, covers: covers.map(((x, y)) => [F64(scale * x), F64(scale * y)]) }
 }
 
 test "the order and its gaps are those that the ticket's rules give" (
@@ -161,8 +206,8 @@ test "the order and its gaps are those that the ticket's rules give" (
 ) {
   [thigh, first_bar, shin, other_bar] = lengths[..].map(length => F64(length)) else return
   sizes = Dimensions { thigh, first_bar, shin, other_bar }
-  poses = sizes.poses([F64(start), F64(start + 10), F64(start + 20)], each(false, true)) else return
-  checked = motion.step_through(sizes.linkage(), poses, 1.0) catch _ { return }
+  swing = Swing { sizes, from: F64(start), to: F64(start + 20), is_flipped: each(false, true) }
+  checked = swing.checked() else return
 
   var request = Request {
     ..knee(),
@@ -177,7 +222,44 @@ test "the order and its gaps are those that the ticket's rules give" (
     request.layers = [first.kind, second.kind, third.kind, fourth.kind]
   }
 
-  expected = plain_best_stack(checked, request)
+  expected = plain_best_stack(swing, request)
   expect described(best_stack(checked, request)) == described(expected)
   expect can_be_stacked(checked, request) == (expected is not none)
+}
+
+type Scale = Int where 1 <= it <= 12
+type Travel = Int where 10 <= it <= 70
+
+// B goes from `from` to `to` millimeters above the line AD. The longer bar AB is, the fewer steps
+// that takes, and the more the shin turns in each. The plates reach about as far as that bar does.
+test "in any order, a gap is the least of the whole motion, however few the steps" (
+  scale: Scale,
+  from: Travel,
+  to: Travel,
+  covers: [Covers; 2],
+) {
+  first_bar = 32.0 * F64(scale)
+  (shin, other_bar) = each((40.0, 40.0), (25.0, 50.0), (50.0, 30.0))
+  swing = Swing {
+    sizes: Dimensions { thigh: first_bar + 9.0, first_bar, shin, other_bar },
+    from: (F64(from) / first_bar).to_degrees(),
+    to: (F64(to) / first_bar).to_degrees(),
+    is_flipped: each(false, true),
+  }
+
+  checked = swing.checked() else return
+  request = Request {
+    ..knee(),
+    thigh: covering(covers[0], scale),
+    shin: covering(covers[1], scale),
+  }
+
+  (pieces, approaches) = (parts_of(checked, request), swing.approaches(request))
+  for order in all_orders {
+    expected = plain_stack(order, swing, approaches, 10.0).spacers
+    expect works(order, pieces, checked, 10.0) == expected.all(spacer => spacer.gap >= -1e-6)
+    for i, spacer in stack_in(order, pieces, checked, 10.0).spacers {
+      expect spacer.gap.is_near(expected[i].gap, 1e-5)
+    }
+  }
 }

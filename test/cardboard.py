@@ -162,14 +162,14 @@ def past_outline(outline, margin, spot):
     return min(abs(seen - min(max(seen.real, 0), 1)) * size for seen, size in edges) - margin
 
 
-def checked_steps(length, poses):
-    """Turns bar AB through the steps that the summary is about, given the pivots at each pose."""
+def turned_steps(length, poses, least_count=1):
+    """Turns bar AB through the steps that the summary is about, or more, given the pivots at each pose."""
     a, b, c, d = (poses[0][letter] for letter in "ABCD")
     side = math.copysign(1, ((c - b) / (d - b)).imag)
     steps = [poses[0]]
     for start, end in zip(poses, poses[1:]):
         turn = cmath.phase((end["B"] - a) / (start["B"] - a))
-        count = 1 + int(abs(math.degrees(turn)) / 0.9999)
+        count = max(least_count, 1 + int(abs(math.degrees(turn)) / 0.9999))
         for step in range(1, count + 1):
             b = a + (start["B"] - a) * cmath.rect(1, turn * step / count)
             opening = math.acos((length["BC"] ** 2 + abs(d - b) ** 2 - length["CD"] ** 2)
@@ -179,9 +179,16 @@ def checked_steps(length, poses):
     return steps
 
 
-def check_stack(request, summary, links, steps):
-    """Stacks the links as it's told, and measures each spacer's gap."""
-    assert f"Over {len(steps)} checked steps" in summary
+def least_over(measure, length, steps):
+    """Returns the least that a measure gets, looking more and more closely around its lowest step."""
+    for _ in range(3):
+        lowest = min(range(len(steps)), key=lambda i: measure(steps[i]))
+        steps = turned_steps(length, steps[max(lowest - 1, 0):lowest + 2], 20)
+    return min(map(measure, steps))
+
+
+def check_stack(request, summary, links, length, steps):
+    """Stacks the links as it's told, and measures each spacer's gap all through the motion."""
     titles = re.findall(r"^  [1-4]  (\w+).* (\w\w)$", summary, re.M)
     kinds, order = [kind.lower() for kind, _ in titles], ["".join(sorted(name)) for _, name in titles]
     assert sorted(order) == sorted(links) and kinds == request.get("layers", kinds)
@@ -200,15 +207,16 @@ def check_stack(request, summary, links, steps):
         assert circles == [(0, diameter), (0, hole)]
 
         (first, second), (holes, outline) = order[layer - 1], links[order[layer - 1]]
-        gaps = []
-        for at in steps:
+
+        def gap_at(at):
             turn = (holes[second] - holes[first]) / (at[second] - at[first])
             spot = holes[first] + (at[pin] - at[first]) * turn
-            gaps.append(past_outline(outline, width / 2, spot) - diameter / 2)
-            gaps += [abs(at[pin] - at[other]) - diameter for other, its in needed if its == layer and other != pin]
+            gaps = [abs(at[pin] - at[other]) - diameter for other, its in needed if its == layer and other != pin]
+            return min(gaps + [past_outline(outline, width / 2, spot) - diameter / 2])
 
         # The drawing is only exact to a micrometer, which a nearly flat joint magnifies.
-        assert -0.01 < min(gaps) - float(clear) < 0.02, (pin, layer, min(gaps))
+        gap = least_over(gap_at, length, steps)
+        assert -0.01 < gap - float(clear) < 0.02, (pin, layer, gap)
 
 
 def check_marks(request, summary, links):
@@ -259,7 +267,8 @@ def check_drawings(request, summary):
     check_labels("poses", {**thigh, **moving})
     check_labels("sweep", thigh)
     at_poses = [{**thigh, "B": wanted(pose, "B"), "C": wanted(pose, "C")} for pose in request["poses"]]
-    check_stack(request, summary, links, checked_steps(length, at_poses))
+    assert f"Over {len(turned_steps(length, at_poses))} checked steps" in summary
+    check_stack(request, summary, links, length, turned_steps(length, at_poses, STEPS))
 
     b, c = (wanted(request["poses"][0], letter) for letter in "BC")
     turns, shin_line, shin_angles = [], c - b, [0]
@@ -346,6 +355,14 @@ poses = [{"x": x, "y": y, "angle": angle} for x, y, angle in [(0, -60, 0), (-32,
 backward = {"poses": poses, "thigh": wide, "shin": wide, "min_joint_angle": 10}
 assert not is_designed(backward, 40)
 assert is_designed({**backward, "max_overshoot": 7.6}, 40)
+
+# Bar AB is long and hardly turns, so the shin swings far between two checked steps.
+poses = [{"x": x, "y": y, "angle": angle} for x, y, angle in [(0, 0, 0), (-1.2, -3.1, -30), (3, 0.2, -60)]]
+thigh = {"regions": [{"shape": "box", "x": [-250, 250], "y": [-250, 250]}]}
+shin = {"regions": [{"shape": "box", "x": [-30, 30], "y": [-30, 30]}], "covers": [[0, -300]]}
+long = {"poses": poses, "thigh": thigh, "shin": shin, "min_joint_angle": 5}
+assert is_designed(long, 40)
+assert is_designed({**long, "layers": ["thigh", "bar", "shin", "bar"]}, 40)
 
 # At the larger scale, the coordinates come near their limit.
 rng = random.Random(1)
