@@ -17,8 +17,8 @@
 6. No moving part ever leaves the outline of the swept space.
 7. No link's holes are closer than `min_hole_distance`.
 8. At no checked step does the chosen linkage turn the shin more than `max_overshoot` past the poses.
-9. When I stack the links as I'm told, no spacer overlaps a link or another spacer at any checked
-   step.
+9. When I stack the links as I'm told, no spacer overlaps a link or another spacer anywhere
+   between pose 1 and pose 3.
 10. Among those that the search tries, no linkage that keeps every rule, in some allowed order, is
     passed over for a worse one, or for "no linkage". So `max_overshoot`, `layers` and
     `spacer_diameter` only change the choice, and the drawings of its poses and its sweep, if the
@@ -74,8 +74,9 @@
 - Of the allowed orders that work, those with the fewest spacers come first, and then the one whose
   least gap is largest. If orders still tie, they're compared from the bottom up, and the link that's
   listed first under "Hole distances" wins.
-- Gaps are rounded down to 0.01 mm, both to compare and to print. A gap that's short by at most a
-  millionth of a millimeter isn't counted as short, so touching is allowed however it rounds.
+- Gaps are good to a micrometer, and are rounded down to 0.01 mm, both to compare and to print. A
+  gap that's short by at most a millionth of a millimeter isn't counted as short, so touching is
+  allowed however it rounds.
 - Spacers are listed by layer, and then by letter. On the templates they follow the links, each under
   a caption with its pin and layer. No letter goes on a ring.
 - A run that finds no linkage saves nothing, and leaves any earlier drawings. Each file is replaced

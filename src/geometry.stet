@@ -54,6 +54,11 @@ pub fn toward(from: Point, to: Point) -> Point {
 // Returns the unit vector at this angle from the x axis.
 pub fn direction(radians: F64) -> Point { point(radians.cos(), radians.sin()) }
 
+// Whether a vector points strictly between two others, the short way round. Those are equally long.
+pub fn points_between(way: Point, from: Point, to: Point) -> Bool {
+  from.cross(way) * way.cross(to) > 0.0 and way.dot(from + to) > 0.0
+}
+
 // Where a rigid part is: its own origin, and the unit vector along its own x axis.
 pub data Pose { origin: Point, x_axis: Point }
 

@@ -1,6 +1,7 @@
 // The four pieces to cut out.
 import ./geometry {
-  Point, Pose, are_apart, distance, is_near_origin, is_rigid, is_within, point, spans,
+  Point, Pose, are_apart, distance, is_near_origin, is_rigid, is_within, point, points_between,
+  spans,
 }
 import ./linkage { Link, Pivot, Position }
 import ./motion { Motion }
@@ -190,7 +191,29 @@ pub fn Part.shape_at(self, position: Position) -> Shape { @shape.placed(@pose_at
 // Returns how far a place is from the part's edge, when the part is in this position. It's negative
 // if the part covers the place.
 pub fn Part.clearance(self, position: Position, place: Point) -> F64 {
-  spot = @pose_at(position).locate(place)
+  @past_edge(@pose_at(position).locate(place))
+}
+
+// Returns how far a pin is from the part's edge as it passes closest, or infinity if it passes no
+// corner. It's never nearer than that, except at the first or the last step.
+//
+// A link joins the pin to one of the part's holes, and a joint that never lies flat never turns
+// back. So seen from the part, the pin runs once along an arc about that hole, of less than 180°.
+// The part is convex and has the hole in it, so the gap only dips where the pin is in line with a
+// corner, and dips most at the corner that reaches farthest.
+pub fn Part.passing_clearance(self, motion: Motion, pin: Pivot) -> F64 {
+  is_joined_to_first = [pin.before, pin.after].has(@holes[0].pivot)
+  hub = @holes[if is_joined_to_first { 0 } else { 1 }].center
+  (first, last) = (motion.steps[0], motion.steps[motion.steps.size - 1])
+  from = @pose_at(first).locate(first.at(pin)) - hub
+  to = @pose_at(last).locate(last.at(pin)) - hub
+  passed = @shape.corners.map(corner => corner - hub).filter(way => points_between(way, from, to))
+  farthest = passed.max_by(way => way.length_squared()) else return F64.infinity()
+  @past_edge(hub + farthest * (from.length() / farthest.length()))
+}
+
+// Returns how far a spot in the part's own coordinates is outside its edge.
+fn Part.past_edge(self, spot: Point) -> F64 {
   to_polygon = @shape.polygon_distance(spot)
 
   // Corners are rounded to micrometers. Where a hole's corner is nearest, measuring from the hole

@@ -16,7 +16,8 @@ pub type Order = [Link; 4]
 // Layers are numbered from the bottom.
 pub type Layer = Int where 1 <= it <= 4
 
-// A ring on a pin. `gap` is its least distance from anything else in its layer.
+// A ring on a pin. `gap` is its least distance from anything else in its layer, over the whole
+// motion.
 pub data Spacer { pin: Pivot, layer: Layer, gap: F64 }
 
 // The spacers are listed by layer, and then by letter.
@@ -90,6 +91,14 @@ fn gap_at(step: Position, pin: Pivot, part: Part, pins: [Pivot], diameter: F64) 
   gap
 }
 
+// Returns how near a pin's spacer comes to a part between the steps. It can't come any nearer to
+// another spacer there, since two pins in one layer are always the ends of one link.
+fn passing_gap(pin: Pivot, part: Part, motion: Motion, diameter: F64) -> F64 {
+  claim (result >= -1e-6) == has_room_to_pass(pin, part, motion, diameter)
+
+  part.passing_clearance(motion, pin) - diameter / 2.0
+}
+
 // Whether the spacers on these pins can share a part's layer.
 fn can_share_layer(part: Part, pins: [Pivot], motion: Motion, diameter: F64) -> Bool {
   claim result == is_layer_clear(part, pins, motion, diameter)
@@ -98,6 +107,8 @@ fn can_share_layer(part: Part, pins: [Pivot], motion: Motion, diameter: F64) -> 
     for step in motion.steps {
       if not (gap_at(step, pin, part, pins, diameter) >= -tolerance) { return false }
     }
+
+    if not (passing_gap(pin, part, motion, diameter) >= -tolerance) { return false }
   }
 
   true
@@ -152,6 +163,7 @@ fn stack_in(order: Order, pieces: [Part], motion: Motion, diameter: F64) -> Stac
     pins = pins_through(layer, order)
     for pin in pins {
       gaps = motion.steps.map(step => gap_at(step, pin, part, pins, diameter))
+        + [passing_gap(pin, part, motion, diameter)]
       spacers.push(Spacer { pin, layer, gap: gaps.min() else panic("a motion has steps") })
     }
   }

@@ -47,6 +47,15 @@ test "a spacer runs into any of a plate, and not just the part between its holes
   expect best_stack(leaning(), Request { ..request, shin: reaching }) is none
 }
 
+test "a spacer may touch a corner in passing, between two steps, but not overlap it" {
+  // B is 30 mm from A, and passes over the thigh plate's corner at 90°.
+  upright = swung(parallelogram, each([60.5, 80.5, 110.0], [110.0, 80.5, 60.5]))
+  thigh = Plate { ..bare().thigh, covers: [[0.0, 17.0]] }
+  request = Request { ..bare(), thigh, layers: [:shin, :thigh, :bar, :bar] }
+  expect described(best_stack(upright, request)).contains("B2 0.00")
+  expect best_stack(upright, Request { ..request, spacer_diameter: 10.00001 }) is none
+}
+
 // The spacers on B and C share the thigh plate's layer, and the shin plate keeps them `apart`.
 fn sharing_a_layer(apart: F64, bar: F64) -> Stack? {
   sizes = Dimensions { thigh: 30.0, first_bar: bar, shin: apart, other_bar: bar }

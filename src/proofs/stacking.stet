@@ -34,14 +34,22 @@ spec fn has_room(step: Position, pin: Pivot, part: Part, pins: [Pivot], diameter
     and clears_spacers(step, pin, pins, diameter)
 }
 
+// Whether a pin's spacer doesn't overlap a part where it passes closest, between the steps.
+spec fn has_room_to_pass(pin: Pivot, part: Part, motion: Motion, diameter: F64) -> Bool {
+  opaque
+  part.passing_clearance(motion, pin) returns _
+    and part.passing_clearance(motion, pin) - diameter / 2.0 >= -1e-6
+}
+
 spec fn is_layer_clear(part: Part, pins: [Pivot], motion: Motion, diameter: F64) -> Bool {
   opaque
   every pin in pins {
-    every step in motion.steps { has_room(step, pin, part, pins, diameter) }
+    has_room_to_pass(pin, part, motion, diameter)
+      and every step in motion.steps { has_room(step, pin, part, pins, diameter) }
   }
 }
 
-// Whether no spacer overlaps its layer's link, or another spacer, at any step.
+// Whether no spacer overlaps its layer's link, or another spacer, at any step or in passing.
 spec fn is_clear(order: Order, pieces: [Part], motion: Motion, diameter: F64) -> Bool {
   opaque
   every layer in 1..5 {
