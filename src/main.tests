@@ -857,3 +857,32 @@ test "the gap that's printed is the least of the whole motion" with scenarios {
     expect run_command("in.json") == CommandResult { stdout: summary }
   })
 }
+
+test "a grid point that's exactly on a circle's edge is tried" with scenarios {
+  summary = """
+    Hole distances
+      Thigh plate AD    31.00 mm
+      Bar AB            61.18 mm
+      Shin plate BC     34.01 mm
+      Bar DC            56.18 mm
+    Pivots
+      A  on the thigh at (-21.80, 11.40)     at least 38.9° from flat
+      B  on the shin at (39.34, 69.22)       at least 24.6° from flat
+      C  on the shin at (25.09, 38.34)       at least 47.9° from flat
+      D  on the thigh at (3.00, 30.00)       at least 30.5° from flat
+    It reaches the three poses in order. Over 59 checked steps, its flattest joint is 24.6° from flat.
+    Layers, from the bottom
+      1  Bar AB
+      2  Thigh plate AD
+      3  Shin plate BC
+      4  Bar DC
+    Spacers, 10.00 mm across
+      on pin B in layer 2, 23.57 mm clear
+      on pin D in layer 3, 28.85 mm clear
+
+    """
+  source = knee_json.replace(`"center": [0, 15], "radius": 40`, `"center": [3, 30], "radius": 31`)
+  with_request(source, () => {
+    expect run_command("in.json --grid 10") == CommandResult { stdout: summary }
+  })
+}
