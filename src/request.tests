@@ -1,4 +1,5 @@
 import json
+import ./geometry { direction }
 import ./samples { knee_json }
 
 fn complaint(was: Str, now: Str) -> Text {
@@ -49,6 +50,52 @@ test "a plate allows a pivot in any of its regions, up to the edge" {
   for (x, y) in [(-0.01, 11.0), (4.01, 11.0), (2.0, 9.99), (2.0, 12.01), (23.0, 34.01)] {
     expect not plate.allows(point(x, y))
   }
+}
+
+type Tenths = Int where -9_000_000 <= it <= 9_000_000
+type Extent = Int where 0 <= it <= 2000
+type Bearing = Int where 0 <= it < 360
+
+test "a pivot is in a region just if it's within a millionth of a millimeter of it" (
+  x: Tenths,
+  y: Tenths,
+  extent: Extent,
+  bearing: Bearing,
+) {
+  (middle, reach) = (point(F64(x), F64(y)) / 10.0, F64(extent) / 10.0)
+  disk: Region = :circle(Circle { center: [middle.x, middle.y], radius: reach })
+  square: Region =
+    :box(Box { x: [middle.x - reach, middle.x + reach], y: [middle.y - reach, middle.y + reach] })
+
+  // Each case has a point on the edge, and a way that leads straight out from there.
+  way = direction(F64(bearing).to_radians())
+  side = direction(F64(bearing / 90 * 90).to_radians())
+  (region, edge, outward) = each(
+    (disk, middle + way * reach, way),
+    (square, middle + side * reach, side),
+    (square, middle + (side + side.perpendicular()) * reach, way),
+  )
+  (past, is_allowed) = each((0.0, true), (0.99e-6, true), (1.01e-6, false))
+  expect Plate { regions: [region] }.allows(edge + outward * past) == is_allowed
+}
+
+type Parts = Int where 2 <= it <= 60
+
+test "every grid point of a circle is tried, up to its edge, however it rounds" (
+  x: Tenths,
+  y: Tenths,
+  extent: Extent,
+  grid: Parts,
+) {
+  disk = Circle { center: [F64(x) / 10.0, F64(y) / 10.0], radius: F64(extent + 10) / 10.0 }
+  var inside = 0
+  for i in 0..=grid {
+    for j in 0..=grid {
+      if (2 * i - grid).pow(2) + (2 * j - grid).pow(2) <= grid * grid { inside += 1 }
+    }
+  }
+
+  expect Plate { regions: [:circle(disk)] }.grid_points(grid).size == inside
 }
 
 fn tried(region: Region, grid: Grid) -> Text {

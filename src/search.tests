@@ -47,6 +47,35 @@ test "it's also found from its fixed pivots, which no grid on the shin would hit
   expect lengths(best_linkage(request, 2)) == ["60.000", "25.000", "50.000", "45.000"]
 }
 
+type Edge = circle | side | corner | line | dot
+type Start = Int where 60 <= it <= 90
+
+// Returns a region that has the point (x, 0) on its edge.
+fn Edge.at(self, x: F64) -> Region {
+  match self {
+    :circle => :circle(Circle { center: [x + 0.3, 0.4], radius: 0.5 })
+    :side => :box(Box { x: [x - 0.7, x], y: [-0.2, 0.5] })
+    :corner => :box(Box { x: [x, x + 0.7], y: [-0.3, 0.0] })
+    :line => :box(Box { x: [x - 0.2, x + 0.7], y: [0.0, 0.0] })
+    :dot => spot(x, 0.0)
+  }
+}
+
+test "a bar is found if the end that's worked out is on any edge of either plate's regions" (
+  edge: Edge,
+  start: Start,
+) {
+  (dots, on_thigh, on_shin) = (Edge.dot, [0.0, rocker.thigh], [0.0, rocker.shin])
+  (thigh, shin) = each((edge, dots), (dots, edge))
+  request = Request {
+    ..rocker_request([F64(start), 100.0, 140.0]),
+    thigh: Plate { regions: on_thigh[..].map(x => thigh.at(x)) },
+    shin: Plate { regions: on_shin[..].map(x => shin.at(x)) },
+  }
+
+  expect lengths(best_linkage(request, 2)) == ["60.000", "25.000", "50.000", "45.000"]
+}
+
 test "a plate that slides without turning gets a parallelogram" {
   poses = parallelogram.poses([50.0, 90.0, 130.0]) else panic("can't close")
   expect lengths(best_linkage(asking_for(parallelogram, poses), 2))
