@@ -12,17 +12,17 @@
 2. No joint of it folds flatter than the allowed angle at any checked step.
 3. Each pivot letter appears on exactly two links, beside a hole, and those two holes meet when the
    links are pinned together.
-4. Every pivot sits in a region that I allowed.
+4. Every pivot sits in a region that I allowed, or within a millionth of a millimeter of one.
 5. The templates are full size: the holes are as far apart on paper as their labels say.
 6. No moving part ever leaves the outline of the swept space.
 7. No link's holes are closer than `min_hole_distance`.
 8. At no checked step does the chosen linkage turn the shin more than `max_overshoot` past the poses.
 9. When I stack the links as I'm told, no spacer overlaps a link or another spacer anywhere
    between pose 1 and pose 3.
-10. Among those that the search tries, no linkage that keeps every rule, in some allowed order, is
-    passed over for a worse one, or for "no linkage". So `max_overshoot`, `layers` and
-    `spacer_diameter` only change the choice, and the drawings of its poses and its sweep, if the
-    linkage that would otherwise be chosen goes past that limit or works in no allowed order.
+10. Among those that the search tries, edges included, no linkage that keeps every rule, in some
+    allowed order, is passed over for a worse one, or for "no linkage". So `max_overshoot`, `layers`
+    and `spacer_diameter` only change the choice, and the drawings of its poses and its sweep, if
+    the linkage that would otherwise be chosen goes past that limit or works in no allowed order.
 11. Each mark that's printed is on its own plate's template, where I put it, with its name.
 12. A request without marks gets the same printout and drawings as before there were marks.
 

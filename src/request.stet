@@ -3,6 +3,11 @@ import json { Json }
 import ./geometry { Point, Pose, distance, point }
 import ./linkage { Kind, Pivot }
 import ./motion { Poses }
+import ./shape { Bounds }
+
+// A pivot this many millimeters outside a region counts as in it, so that rounding can't lose one
+// that's on the edge.
+const tolerance = 1e-6
 
 // Within a kilometer, floats are exact to far less than the hundredths that the drawings show.
 type Coordinate = F64 where -1e6 <= it <= 1e6, "must be from -1000000 to 1000000"
@@ -116,12 +121,16 @@ pub fn Plate.covered_points(self) -> List<Point> {
   @covers.map(to_point) + @marks.map(mark => mark.spot())
 }
 
+fn Box.bounds(self) -> Bounds {
+  Bounds { low: point(@x[0], @y[0]), high: point(@x[1], @y[1]) }
+}
+
 fn Region.has(self, spot: Point) -> Bool {
   claim if result { not spot.x.is_nan() and not spot.y.is_nan() }
 
   match self {
-    :box(box) => box.x[0] <= spot.x <= box.x[1] and box.y[0] <= spot.y <= box.y[1]
-    :circle(circle) => distance(to_point(circle.center), spot) <= circle.radius
+    :box(box) => box.bounds().distance_to(spot) <= tolerance
+    :circle(circle) => distance(to_point(circle.center), spot) <= circle.radius + tolerance
   }
 }
 
