@@ -81,6 +81,24 @@ test "poses of a plain hinge are pointed out" with scenarios {
   })
 }
 
+test "one pin isn't advised where the regions allow none" with scenarios {
+  // The shin's origin swings about the center, starting `below` it.
+  (x, y, below, regions) = each(
+    (200, 0, 60, "the thigh's regions"),
+    (0, 15, 100, "the shin's regions"),
+    (200, 0, 100, "both plates' regions"),
+  )
+  source = knee_json
+    .replace(`"x": 0, "y": -60`, "\"x\": {x}, \"y\": {y - below}")
+    .replace(`"x": -46, "y": -31.5, "angle": -50`, "\"x\": {x - below}, \"y\": {y}, \"angle\": -90")
+    .replace(`"x": -52, "y": 9.5, "angle": -100`, "\"x\": {x}, \"y\": {y + below}, \"angle\": -180")
+  with_request(source, () => {
+    message = "no linkage: the poses all turn about ({x}.00, {y}.00), so one pin there would do, "
+      + "but it's outside {regions}"
+    expect run_command("in.json") == refusal(1, message)
+  })
+}
+
 test "a plate that slides in a straight line has no bars" with scenarios {
   with_request(request_for([(0, 0, 30), (10, 10, 30), (30, 30, 30)]), () => {
     message = "no linkage: it needs 2 bars with both ends in the regions, and 0 fit. "
