@@ -1,4 +1,5 @@
-import ./request { Box, Circle, Plate, Region }
+import ./geometry { direction, point }
+import ./request { Box, Circle, Plate, Region, ShinPose }
 import ./samples { Dimensions, knee }
 
 test "an overshoot is rounded up to the least tenth of a degree that allows it" {
@@ -67,4 +68,50 @@ test "a finer grid is suggested just if some region has an area" (thigh: Thins, 
   }
 
   expect no_linkage(request, tally).ends_with(reason + ending)
+}
+
+type Offset = Int where -300 <= it <= 300
+type Heading = Int where -360 <= it <= 360
+type Turn = Int where 1 <= it <= 170
+
+// Returns a plate with two regions, the nearer of which ends `short` of this spot.
+fn ending_near(spot: Point, short: F64, is_round: Bool) -> Plate {
+  near: Region = if is_round {
+    :circle(Circle { center: [spot.x - 3.0, spot.y - 4.0], radius: 5.0 - short })
+  } else {
+    :box(Box { x: [spot.x + short, spot.x + 5.0], y: [spot.y - 5.0, spot.y + 5.0] })
+  }
+
+  Plate { regions: [:circle(Circle { center: [900.0, 0.0], radius: 1.0 }), near] }
+}
+
+test "one pin is advised just if each plate allows it, in its own coordinates" (
+  offsets: [Offset; 4],
+  heading: Heading,
+  turn: Turn,
+  is_round: Bool,
+) {
+  on_thigh = point(F64(offsets[0]), F64(offsets[1]))
+  on_shin = point(F64(offsets[2]), F64(offsets[3]))
+  poses = [heading, heading + turn, heading + 2 * turn].map(degrees => {
+    origin = on_thigh - on_shin.rotate(direction(F64(degrees).to_radians()))
+    ShinPose { x: origin.x, y: origin.y, angle: F64(degrees) }
+  })
+
+  (inside, outside) = each((-1.0, 1.0), (0.0, 0.001), (0.9e-6, 1.1e-6))
+  (thigh_short, shin_short, ending) = each(
+    (inside, inside, "will do"),
+    (outside, inside, "would do, but it's outside the thigh's regions"),
+    (inside, outside, "would do, but it's outside the shin's regions"),
+    (outside, outside, "would do, but it's outside both plates' regions"),
+  )
+  request = Request {
+    ..knee(),
+    poses: [poses[0], poses[1], poses[2]],
+    thigh: ending_near(on_thigh, thigh_short, is_round),
+    shin: ending_near(on_shin, shin_short, is_round),
+  }
+
+  expect no_linkage(request, Tally {})
+    == "no linkage: the poses all turn about {coordinates(on_thigh)}, so one pin there {ending}"
 }
