@@ -38,8 +38,9 @@
 - With no linkage, a pair only counts as turning the shin too far if it has no other fault. It only
   counts as running into a spacer if it has no other fault except perhaps overshoot. A pair that
   folds too flat may have either fault as well, so a rerun at the best angle from flat can still fail.
-- With no linkage, poses that turn about one point, within 0.01 mm, are told to use one pin. If any
-  pair failed only on overshoot or its spacers, or both, the counts are given instead.
+- With no linkage, poses that turn about one point, within 0.01 mm, are told to use one pin. That
+  pin is judged like any pivot, and if either plate's regions rule it out, the message says whose. If
+  any pair failed only on overshoot or its spacers, or both, the counts are given instead.
 - Two poses are equal if they have the same x and y, and angles within a millionth of a degree.
 - The flattest joint decides the ranking. Overshoot and stacking only reject, so less overshoot,
   fewer spacers or wider gaps don't make a linkage better.

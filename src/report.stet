@@ -93,6 +93,13 @@ fn shared_center(poses: Poses) -> Point? {
   if distance(poses[2].place(poses[0].locate(center)), center) < 0.01 { center } else { none }
 }
 
+table one_pin_verdict(thigh_allows: Bool, shin_allows: Bool) -> Str {
+  true  | true  => "will do"
+  false | true  => "would do, but it's outside the thigh's regions"
+  true  | false => "would do, but it's outside the shin's regions"
+  false | false => "would do, but it's outside both plates' regions"
+}
+
 // One end of each bar is worked out, and hardly ever lands on a line, however fine the grid is.
 fn advice(request: Request) -> Str {
   if request.thigh.has_area() or request.shin.has_area() {
@@ -108,7 +115,9 @@ pub fn no_linkage(request: Request, tally: Tally) -> Text {
   if tally.unstackable == 0
       and tally.overshoots == 0
       and shared_center(request.shin_poses()) is some(center) {
-    return "no linkage: the poses all turn about {coordinates(center)}, so one pin there will do"
+    on_shin = request.shin_poses()[0].locate(center)
+    verdict = one_pin_verdict(request.thigh.allows(center), request.shin.allows(on_shin))
+    return "no linkage: the poses all turn about {coordinates(center)}, so one pin there {verdict}"
   }
 
   if tally.bars < 2 {
