@@ -371,3 +371,54 @@ test "the name of a mark that's on a pivot's letter goes past that letter" {
   expect inked(drawing, mark.name).distance_to(written_at(drawing, "A"))
     > letter_radius(drawing, "A")
 }
+
+// Returns points all along the arms of a mark's cross.
+fn arms(mark: Mark) -> List<Point> {
+  steps = List.filled_by(13, i => F64(i - 6) / 4.0)
+  steps.map(x => mark.spot() + point(x, 0.0)) + steps.map(y => mark.spot() + point(0.0, y))
+}
+
+// Returns how far a spot is from the ink of a pivot's letter.
+fn from_letter(drawing: Str, letter: Str, spot: Point) -> F64 {
+  distance(written_at(drawing, letter), spot) - letter_radius(drawing, letter)
+}
+
+// Returns where a part's hole distance is written, and the space that it inks there. In a wide
+// typeface, its characters average 0.65 of its size across.
+fn distance_ink(drawing: Str, part: Part) -> (Pose, Bounds) {
+  label = hole_distance(part)
+  half = point(0.325 * F64(label.size), 0.38) * written_size(drawing, label)
+  x_axis = toward(part.holes[0].center, part.holes[1].center)
+  (Pose { origin: written_at(drawing, label), x_axis }, Bounds { low: -half, high: half })
+}
+
+fn from_distance(drawing: Str, part: Part, spot: Point) -> F64 {
+  (pose, space) = distance_ink(drawing, part)
+  space.distance_to(pose.locate(spot))
+}
+
+// Returns the example's plates, as they are at the default grid, with these marks.
+fn knee_plates(thigh: List<Mark> = [], shin: List<Mark> = []) -> [Part; 2] {
+  request = Request {
+    ..knee(),
+    thigh: Plate { ..knee().thigh, marks: thigh },
+    shin: Plate { ..knee().shin, marks: shin },
+  }
+
+  pieces = parts.parts_of(search.best_linkage(knee(), 40), request)
+  [pieces[0], pieces[1]]
+}
+
+test "a cross doesn't make the example's C look like a G" {
+  mark = Mark { name: "P", at: [35.6, 38.0] }
+  drawing = draw_part(knee_plates(shin: [mark])[1], 1, 2.0, point(0.0, 0.0)).text()
+  expect arms(mark).all(spot => from_letter(drawing, "C", spot) > 0.5)
+}
+
+test "a cross doesn't hide a digit of the example's hole distance" {
+  mark = Mark { name: "P", at: [-14.5, 23.6] }
+  plate = knee_plates(thigh: [mark])[0]
+  drawing = draw_part(plate, 1, 2.0, point(0.0, 0.0)).text()
+  expect hole_distance(plate) == "30.14 mm"
+  expect arms(mark).all(spot => from_distance(drawing, plate, spot) > 0.5)
+}
