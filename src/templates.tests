@@ -422,3 +422,91 @@ test "a cross doesn't hide a digit of the example's hole distance" {
   expect hole_distance(plate) == "30.14 mm"
   expect arms(mark).all(spot => from_distance(drawing, plate, spot) > 0.5)
 }
+
+type Target = Int where 0 <= it <= 2
+
+// A mark that's within 6 mm of where a plate would have its A, its D or its hole distance.
+data Intruder { target: Target, x: Shift, y: Shift }
+
+// The thigh plate's template without any marks, and with some.
+data Marked { plate: Part, hole_radius: F64, plain: Text, drawing: Text }
+
+fn Marked.new(sizes: Sizes, intruders: [Intruder]) -> Marked {
+  bare = sizes.parts()[0]
+  plain = draw_part(bare, 1, sizes.radius(), point(0.0, 0.0)).text()
+  marks = intruders.map(one => {
+    words: List<Text> = ["A", "D", hole_distance(bare)]
+    spot = written_at(plain, words[one.target]) + point(F64(one.x), F64(one.y)) / 20.0
+    Mark { name: "P", at: [spot.x, spot.y] }
+  })
+
+  plate = sizes.parts(marks)[0]
+  drawing = draw_part(plate, 1, sizes.radius(), point(0.0, 0.0)).text()
+  Marked { plate, hole_radius: sizes.radius(), plain, drawing }
+}
+
+fn Marked.writing(self) -> List<Text> { ["A", "D", hole_distance(@plate)] }
+
+// Returns how far a spot is from the ink of a letter or the hole distance, in one of the drawings.
+fn Marked.ink_gap(self, drawing: Str, words: Str, spot: Point) -> F64 {
+  if words.size > 1 {
+    from_distance(drawing, @plate, spot)
+  } else {
+    from_letter(drawing, words, spot)
+  }
+}
+
+fn Marked.cross_gap(self, drawing: Str, words: Str) -> F64 {
+  gaps = @plate.marks.flat_map(arms).map(spot => @ink_gap(drawing, words, spot))
+  gaps.min() else F64.infinity()
+}
+
+fn Marked.corners(self, words: Str) -> List<Point> {
+  if words.size > 1 {
+    (pose, space) = distance_ink(@drawing, @plate)
+    return space.corners()[..].map(corner => pose.place(corner))
+  }
+
+  reach = letter_radius(@drawing, words) / 2.0.sqrt()
+  Bounds.of([written_at(@drawing, words)]).grown(reach).corners()[..].map(corner => corner)
+}
+
+type Few = List<Intruder> where it.size <= 2
+type Many = List<Intruder> where it.size <= 12
+
+test "on a plate of the default sizes or wider, no cross touches a letter or the hole distance" (
+  intruders: Few,
+  tilt: Tilt,
+) {
+  // These are 16 mm wide with 4 mm or 2 mm holes, and 28 mm wide with 12 mm holes.
+  (hole, rim, web) = each((40, 300, 260), (20, 350, 280), (120, 400, 300))
+  marked = Marked(Sizes { hole, rim, web, tilt }, intruders)
+  for words in marked.writing() { expect marked.cross_gap(marked.drawing, words) > 0.5 }
+}
+
+test "on any plate, writing only moves for a cross, and never onto anything or off the plate" (
+  intruders: Many,
+  sizes: Sizes,
+) {
+  marked = Marked(each(sizes, Sizes { ..sizes, hole: 40, rim: 300 }), intruders)
+  Marked { plate, hole_radius, plain, drawing } = marked
+  for i, words in marked.writing() {
+    if text_element(drawing, words) == text_element(plain, words) { continue }
+    expect marked.cross_gap(plain, words) < 2.0
+    expect written_size(drawing, words) == written_size(plain, words)
+    expect marked.corners(words)
+      .all(spot => plate.shape.polygon_distance(spot) < plate.shape.margin)
+    expect plate.holes.all(hole => marked.ink_gap(drawing, words, hole.center) > hole_radius)
+    for other in ["A", "D"][..].filter(letter => letter != words) {
+      expect marked.ink_gap(drawing, words, written_at(drawing, other))
+        > letter_radius(drawing, other)
+    }
+
+    if i < 2 {
+      spot = written_at(drawing, words)
+      expect from_distance(drawing, plate, spot) > letter_radius(drawing, words)
+      expect (spot - plate.holes[i].center).max_abs_component() < hole_radius + 3.001
+      expect distance(spot, plate.holes[i].center) < distance(spot, plate.holes[1 - i].center)
+    }
+  }
+}
