@@ -58,6 +58,11 @@
 - A link's caption always gives its hole distance and its layer. The distance is also written on the
   link, where the outline may cut it if the link is under 3 mm wide, or under 10 mm wide with less
   than 25 mm of cardboard between its holes. On so short a link, a hole over 5 mm may cut it too.
+- A letter or the hole distance moves only if a cross's middle is within 2.2 mm of it, and keeps its
+  size and tilt. A letter goes round its hole, and then farther out, but never more than 3 mm past
+  the hole's edge in x or y. The distance goes to the nearest clear place, anywhere on the plate.
+  Both keep off the axes and the dashed line if they can. With no clear place, each takes the one
+  that's farthest from a cross. The axes' own labels never move.
 - A mark's name goes above, below or to one side of its cross, wherever it stays on the plate and
   clear of the holes, and then of other writing and crosses. For that it may go 2 mm farther out,
   or as far as it takes to get past a hole. Earlier marks choose first. A name is never shrunk, and

@@ -1,5 +1,5 @@
 // Finds where to write the name of each mark on a plate.
-import ./geometry { Point, distance, point }
+import ./geometry { Point, Pose, distance, point }
 import ./parts { Part }
 import ./request { Mark }
 import ./shape { Bounds }
@@ -15,7 +15,7 @@ const padding = 0.4
 // How much farther a name may go to get past other writing.
 const detour = 2.0
 
-// A name has to clear the line that's drawn along an edge or a hole.
+// Writing has to clear the line that's drawn along an edge or a hole.
 const cut_allowance = 0.2
 
 // Above and below come first, since a long name reaches least far from its mark there.
@@ -56,11 +56,16 @@ fn spots_for(mark: Mark, part: Part, hole_radius: F64) -> List<Point> {
   rooms.flat_map(room => spots_around(mark, room + padding))
 }
 
-// Whether cutting the part out or punching its holes would take away some of this space.
-fn is_cut(space: Bounds, part: Part, hole_radius: F64) -> Bool {
-  space.corners()
-      .any(corner => part.shape.polygon_distance(corner) > part.shape.margin - cut_allowance)
-    or part.holes.any(hole => space.distance_to(hole.center) < hole_radius + cut_allowance)
+const upright = Pose { origin: point(0.0, 0.0), x_axis: point(1.0, 0.0) }
+
+// Whether cutting the part out or punching its holes would take away some of this space, which
+// lies on the part in `pose`.
+pub fn is_cut(space: Bounds, part: Part, hole_radius: F64, pose: Pose = upright) -> Bool {
+  limit = part.shape.margin - cut_allowance
+  space.corners().any(corner => part.shape.polygon_distance(pose.place(corner)) > limit)
+    or part.holes.any(
+      hole => space.distance_to(pose.locate(hole.center)) < hole_radius + cut_allowance
+    )
 }
 
 // Returns the first spot where a mark's name isn't cut and covers nothing. If there's none, it's

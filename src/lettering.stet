@@ -1,7 +1,12 @@
 // Finds where to write the pivots' letters and the hole distance on a link.
-import ./geometry { Point, distance, has_direction, is_short, is_within, toward }
+import math { tau }
+import ./geometry {
+  Point, Pose, direction, distance, has_direction, is_short, is_within, point, toward,
+}
+import ./labels { cross_reach, is_cut }
 import ./parts { Part }
 import ./report { millimeters }
+import ./shape { Bounds }
 import ./svg { Font }
 
 pub const letter_font = Font { size: 3.8, anchor: :middle, is_bold: true }
@@ -10,11 +15,18 @@ pub const distance_font = Font { size: 2.8, anchor: :middle }
 // A full-size letter's middle is `letter_offset` past its hole's edge, and it reaches
 // `letter_reach` from there.
 const letter_offset = 2.6
-pub const letter_reach = 2.0
+const letter_reach = 2.0
 const letter_room = letter_offset + letter_reach
 
 // A letter can't be read if it's shrunk any more than this.
 const least_letter_scale = 0.25
+
+// Writing moves if it's nearer than this to the middle of a cross, which leaves a gap past the
+// arms.
+const cross_room = cross_reach + 0.7
+
+// Writing that moves keeps this far from other writing, and from pencil lines if it can.
+const spacing = 0.7
 
 pub type HoleRadius = F64 where 0.0 <= it <= 5e5
 
@@ -44,14 +56,11 @@ pub spec fn is_beside(spot: Point, hole: Point, other_hole: Point, hole_radius: 
 // Where a hole's letter goes, and what share of its full size it has.
 pub data Letter { spot: Point, scale: F64 }
 
+fn Letter.reach(self) -> F64 { letter_reach * @scale }
+
 // A letter goes below its hole, or between the holes if it can be larger there, and shrinks to stay
 // on the link. If it would be too small to read, it's written full size over the edge.
-pub fn place_letter(
-  hole: Point,
-  other_hole: Point,
-  hole_radius: HoleRadius,
-  margin: F64,
-) -> Letter {
+fn place_letter(hole: Point, other_hole: Point, hole_radius: HoleRadius, margin: F64) -> Letter {
   proved require has_direction(hole, other_hole)
   claim is_beside(result.spot, hole, other_hole, hole_radius)
 
@@ -83,9 +92,192 @@ fn distance_lift(part: Part, hole_radius: HoleRadius) -> F64 {
   (part.shape.margin - distance_font.size / 2.0).clamp(0.0, above_letters)
 }
 
-// Returns where the middle of the hole distance goes, and the direction that it reads in.
-pub fn place_distance(part: Part, hole_radius: HoleRadius) -> (Point, Point) {
+// A line of writing at a tilt. It takes up `space` in its own coordinates, and reads along their x.
+pub data Strip { pose: Pose, space: Bounds }
+
+fn Strip.at(self, origin: Point) -> Strip { Strip { ..self, pose: Pose { ..@pose, origin } } }
+
+fn Strip.distance_to(self, spot: Point) -> F64 { @space.distance_to(@pose.locate(spot)) }
+
+fn Strip.keeps_off(self, letter: Letter) -> Bool {
+  @distance_to(letter.spot) >= letter.reach() + spacing
+}
+
+// Returns where the hole distance goes if no cross is in the way.
+fn place_distance(part: Part, hole_radius: HoleRadius) -> Strip {
   (from, to) = (part.holes[0].center, part.holes[1].center)
   reading = reading_direction(toward(from, to))
-  (from.mix(to, 0.5) + reading.perpendicular() * distance_lift(part, hole_radius), reading)
+  middle = from.mix(to, 0.5) + reading.perpendicular() * distance_lift(part, hole_radius)
+
+  // The m's are wider than the digits.
+  half = point(distance_font.width_of(hole_distance(part)) + 0.6, distance_font.size) / 2.0
+  Strip { pose: Pose { origin: middle, x_axis: reading }, space: Bounds { low: -half, high: half } }
+}
+
+// What writing has to get clear of, and what it had better not cover once it moves.
+data Clutter { crosses: List<Point>, pencil: List<Point> }
+
+fn Clutter.crowds_letter(self, letter: Letter) -> Bool {
+  @crosses.any(cross => distance(letter.spot, cross) - letter.reach() < cross_room)
+}
+
+// Returns the first spot that's clear of every cross, trying those that are clear of the pencil
+// lines first. If there's none, it's the one with the most room, which may be the `usual` one.
+// `gap` says how far writing at a spot would be from a point.
+fn Clutter.clearest(self, usual: Point, spots: [Point], gap: fn(Point, Point) -> F64) -> Point {
+  claim identical(result, usual) or spots.any(spot => identical(result, spot))
+
+  var best = usual, best_room = @crosses.map(cross => gap(usual, cross)).min() else cross_room
+  for may_cover_pencil in [false, true] {
+    for spot in spots {
+      if best_room >= cross_room { return best }
+      if @crosses.all(cross => gap(spot, cross) > best_room)
+          and (may_cover_pencil or @pencil.all(dot => gap(spot, dot) >= spacing)) {
+        best = spot
+        best_room = @crosses.map(cross => gap(spot, cross)).min() else cross_room
+      }
+    }
+  }
+
+  best
+}
+
+// Returns points all round a circle.
+fn ring(center: Point, radius: F64) -> List<Point> {
+  List.filled_by(72, i => center + direction(tau * F64(i) / 72.0) * radius)
+}
+
+// Returns offsets out to `reach` either way. They're coarser far out, since a plate may be huge.
+fn offsets_within(reach: F64) -> List<F64> {
+  var offsets: List<F64> = [0.0], offset = 0.5
+  while offset < reach {
+    offsets.extend([offset, -offset])
+    offset += max(0.5, offset / 20.0)
+  }
+
+  offsets
+}
+
+// Slides the hole distance, without turning it, to the nearest place on the plate that's clear.
+fn move_distance(
+  usual: Strip,
+  letters: [Letter; 2],
+  part: Part,
+  hole_radius: F64,
+  clutter: Clutter,
+) -> Strip {
+  if clutter.crosses.all(cross => usual.distance_to(cross) >= cross_room) { return usual }
+
+  offsets = offsets_within(part.shape.bounds().size().length())
+  var spots = offsets.flat_map(y => offsets.map(x => usual.pose.place(point(x, y))))
+  spots.retain(spot => {
+    moved = usual.at(spot)
+    not is_cut(moved.space, part, hole_radius, moved.pose)
+      and letters.all(letter => moved.keeps_off(letter))
+  })
+
+  spots.sort_by(spot => distance(spot, usual.pose.origin))
+
+  // A letter has far fewer places to go, so those are left for it.
+  var pencil = clutter.pencil
+  for i, letter in letters {
+    if clutter.crowds_letter(letter) {
+      pencil.extend(ring(part.holes[i].center, hole_radius + letter_room))
+    }
+  }
+
+  usual.at(
+    Clutter { ..clutter, pencil }.clearest(
+      usual.pose.origin,
+      spots,
+      (spot, other) => usual.at(spot).distance_to(other),
+    )
+  )
+}
+
+// Returns other spots for a hole's letter: round the hole from its `usual` one, then farther out.
+fn spots_beside(hole: Point, other_hole: Point, hole_radius: F64, usual: Point) -> List<Point> {
+  claim every spot in result { is_beside(spot, hole, other_hole, hole_radius) }
+
+  spots = [0.0, 0.35, 1.0, 1.7, 2.4][..].flat_map(farther => {
+    ring(hole, distance(hole, usual) + farther).sorted_by(spot => distance(spot, usual))
+  })
+
+  spots.filter(spot => is_plainly_beside(spot, hole, other_hole, hole_radius))
+}
+
+// A letter that moves keeps 1 mm short of the link's middle, where it could be either hole's.
+fn is_plainly_beside(spot: Point, hole: Point, other_hole: Point, hole_radius: F64) -> Bool {
+  claim if result { is_beside(spot, hole, other_hole, hole_radius) }
+
+  offset = spot - hole
+  offset.x.abs() <= hole_radius + 3.0
+    and offset.y.abs() <= hole_radius + 3.0
+    and offset.dot(toward(hole, other_hole)) + 1.0 < distance(hole, other_hole) / 2.0
+}
+
+// Where a link's writing goes. The letters are in the order of its holes.
+pub data Lettering { letters: [Letter; 2], hole_distance: Strip }
+
+// Returns one of the letters, moved if a cross is near it.
+fn Lettering.moved_letter(
+  self,
+  index: Size,
+  part: Part,
+  hole_radius: F64,
+  clutter: Clutter,
+) -> Letter {
+  proved require index < 2
+  claim identical(result.spot, @letters[index].spot)
+    or is_beside(result.spot, part.holes[index].center, part.holes[1 - index].center, hole_radius)
+
+  (usual, neighbor) = (@letters[index], @letters[1 - index])
+  if not clutter.crowds_letter(usual) { return usual }
+
+  (hole, other_hole) = (part.holes[index].center, part.holes[1 - index].center)
+  spots = spots_beside(hole, other_hole, hole_radius, usual.spot).filter(spot => {
+    not is_cut(Bounds.of([spot]).grown(0.75 * usual.reach()), part, hole_radius)
+      and distance(spot, neighbor.spot) >= usual.reach() + neighbor.reach() + spacing
+      and @hole_distance.keeps_off(Letter { ..usual, spot })
+  })
+
+  spot =
+    clutter.clearest(usual.spot, spots, (middle, other) => distance(middle, other) - usual.reach())
+  Letter { ..usual, spot }
+}
+
+// Puts a link's writing in its usual places, and then moves any that a mark's cross comes near.
+// `pencil` has points along the lines that are drawn on it.
+pub fn arrange(part: Part, hole_radius: HoleRadius, pencil: [Point]) -> Lettering {
+  claim every i in 0..2 {
+    is_beside(result.letters[i].spot, part.holes[i].center, part.holes[1 - i].center, hole_radius)
+  }
+
+  (from, to) = (part.holes[0].center, part.holes[1].center)
+  proof geometry.has_both_directions(from, to)
+  letters = [
+    place_letter(from, to, hole_radius, part.shape.margin),
+    place_letter(to, from, hole_radius, part.shape.margin),
+  ]
+  clutter = Clutter { crosses: part.marks.map(mark => mark.spot()), pencil }
+  strip = move_distance(place_distance(part, hole_radius), letters, part, hole_radius, clutter)
+  var lettering = Lettering { letters, hole_distance: strip }
+  lettering.letters[0] = lettering.moved_letter(0, part, hole_radius, clutter)
+  lettering.letters[1] = lettering.moved_letter(1, part, hole_radius, clutter)
+  lettering
+}
+
+// Returns rectangles that cover a part's letters and its hole distance.
+pub fn Lettering.spaces(self, part: Part) -> List<Bounds> {
+  var spaces = @letters[..].map(letter => Bounds.of([letter.spot]).grown(letter.reach()))
+
+  // The distance may be tilted, so each of its characters gets a square.
+  count = hole_distance(part).size
+  for index in 0..count {
+    along = (F64(index) - F64(count - 1) / 2.0) * distance_font.width_of("0")
+    middle = @hole_distance.pose.place(point(along, 0.0))
+    spaces.push(Bounds.of([middle]).grown(distance_font.size / 2.0))
+  }
+
+  spaces
 }

@@ -1,11 +1,8 @@
 // Draws the four links and their spacers full size on one sheet, to be cut out.
 import markup
-import ./geometry { Point, distance, has_direction, is_short, is_within, point, toward }
+import ./geometry { Point, Pose, distance, has_direction, is_short, is_within, point, toward }
 import ./labels
-import ./lettering {
-  HoleRadius, distance_font, hole_distance, is_beside, letter_font, letter_reach, place_distance,
-  place_letter,
-}
+import ./lettering { HoleRadius, Lettering, distance_font, hole_distance, is_beside, letter_font }
 import ./linkage { Pivot }
 import ./parts { Part }
 import ./report { coordinates, millimeters }
@@ -77,11 +74,23 @@ fn axes() -> Html {
   ])
 }
 
+// A plate has pencil lines between its holes and along its axes. Nothing moves on a bar.
+fn lettering_on(part: Part, hole_radius: HoleRadius) -> Lettering {
+  origin = point(0.0, 0.0)
+  lines = [
+    (part.holes[0].center, part.holes[1].center),
+    (origin, x_label_spot),
+    (origin, y_label_spot),
+  ]
+  dots = lines[..].flat_map(((from, to)) => List.filled_by(101, i => from.mix(to, F64(i) / 100.0)))
+  lettering.arrange(part, hole_radius, dots)
+}
+
 // The letters and the distance go on the part if they fit, so that they stay with it once it's cut.
 fn markings(part: Part, hole_radius: HoleRadius) -> List<Html> {
   (from, to) = (part.holes[0].center, part.holes[1].center)
-  proof geometry.has_both_directions(from, to)
-  (distance_spot, reading) = place_distance(part, hole_radius)
+  placed = lettering_on(part, hole_radius)
+  Pose { origin: distance_spot, x_axis: reading } = placed.hole_distance.pose
   font = Font { ..distance_font, degrees: reading.y.atan2(reading.x).to_degrees() }
   var marks: List<Html> = [
     svg.line([from, to], Pen { ..pencil, is_dashed: true }),
@@ -90,7 +99,7 @@ fn markings(part: Part, hole_radius: HoleRadius) -> List<Html> {
   for index, hole in part.holes {
     marks.push(svg.circle(hole.center, hole_radius, ink))
     marks.push(svg.cross(hole.center, hole_radius, pencil))
-    letter = place_letter(hole.center, part.holes[1 - index].center, hole_radius, part.shape.margin)
+    letter = placed.letters[index]
     scaled = Font { ..letter_font, size: letter_font.size * letter.scale }
     marks.push(svg.text(letter.spot, hole.pivot.letter, scaled))
   }
@@ -99,30 +108,10 @@ fn markings(part: Part, hole_radius: HoleRadius) -> List<Html> {
   marks
 }
 
-// Returns rectangles that cover a plate's axes, its letters and its hole distance.
-fn writing_on(plate: Part, hole_radius: HoleRadius) -> List<Bounds> {
-  proof geometry.has_both_directions(plate.holes[0].center, plate.holes[1].center)
-  var spaces =
-    [x_label_spot, y_label_spot][..].map(end => Bounds.of([point(0.0, 0.0), end]).grown(1.2))
-  for index, hole in plate.holes {
-    letter =
-      place_letter(hole.center, plate.holes[1 - index].center, hole_radius, plate.shape.margin)
-    spaces.push(Bounds.of([letter.spot]).grown(letter_reach * letter.scale))
-  }
-
-  // The distance may be tilted, so each of its characters gets a square.
-  (middle, reading) = place_distance(plate, hole_radius)
-  count = hole_distance(plate).size
-  for index in 0..count {
-    along = (F64(index) - F64(count - 1) / 2.0) * distance_font.width_of("0")
-    spaces.push(Bounds.of([middle + reading * along]).grown(distance_font.size / 2.0))
-  }
-
-  spaces
-}
-
 fn place_names(part: Part, hole_radius: HoleRadius) -> List<Point> {
-  labels.place_names(part, hole_radius, writing_on(part, hole_radius))
+  axes_spaces =
+    [x_label_spot, y_label_spot][..].map(end => Bounds.of([point(0.0, 0.0), end]).grown(1.2))
+  labels.place_names(part, hole_radius, axes_spaces + lettering_on(part, hole_radius).spaces(part))
 }
 
 // Draws each of the engineer's marks as a cross, with its name at the matching one of `name_spots`.

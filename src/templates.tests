@@ -488,3 +488,28 @@ test "on any plate, writing only moves for a cross, and never onto anything or o
     }
   }
 }
+
+test "a letter gets out between four crosses, and the hole distance gets past a field of them" {
+  [bare, _] = knee_plates()
+  (a, d) = (bare.holes[0].center, bare.holes[1].center)
+  around_d = List.filled_by(4, i => d + direction(F64(90 * i).to_radians()) * 4.6)
+  field = List.filled_by(36, i => a.mix(d, 0.5) + point(F64(i % 6) - 2.5, F64(i / 6) - 2.5) * 3.0)
+  marks = (around_d + field).map(spot => Mark { name: "P", at: [spot.x, spot.y] })
+  plate = knee_plates(thigh: marks)[0]
+  drawing = draw_part(plate, 1, 2.0, point(0.0, 0.0)).text()
+  for spot in marks.flat_map(arms) {
+    expect from_letter(drawing, "D", spot) > 0.5 and from_distance(drawing, plate, spot) > 0.5
+  }
+}
+
+test "writing that moves keeps off the axes and the dashed line" (tilt: Tilt, one: Intruder) {
+  marked = Marked(Sizes { hole: 40, rim: 300, web: 260, tilt }, [one])
+  for words in marked.writing() {
+    if written_at(marked.drawing, words) == written_at(marked.plain, words) { continue }
+    for end in [marked.plate.holes[1].center, point(6.2, 0.0), point(0.0, 6.8)] {
+      for i in 0..=20 {
+        expect marked.ink_gap(marked.drawing, words, end * (F64(i) / 20.0)) > 0.0
+      }
+    }
+  }
+}
