@@ -513,3 +513,36 @@ test "writing that moves keeps off the axes and the dashed line" (tilt: Tilt, on
     }
   }
 }
+
+// Returns how much nearer the middle of a mark's name is to its own cross than to any other.
+fn lead_of(drawing: Str, mark: Mark, marks: [Mark]) -> F64 {
+  middle = written_at(drawing, mark.name)
+  others =
+    marks.filter(other => other.name != mark.name).map(other => distance(middle, other.spot()))
+  (others.min() else F64.infinity()) - distance(middle, mark.spot())
+}
+
+fn gap_between(one: Bounds, other: Bounds) -> F64 {
+  (one.low - other.high).max(other.low - one.high).max(point(0.0, 0.0)).length()
+}
+
+// Returns the template of the example's thigh plate, with these marks.
+fn marked_thigh(marks: List<Mark>) -> Text {
+  draw_part(knee_plates(thigh: marks)[0], 1, 2.0, point(0.0, 0.0)).text()
+}
+
+test "a name isn't written halfway between two crosses" {
+  marks: List<Mark> = [Mark { name: "s1", at: [0.0, 70.0] }, Mark { name: "s2", at: [0.0, 77.0] }]
+  drawing = marked_thigh(marks)
+  for mark in marks { expect lead_of(drawing, mark, marks) >= 1.0 }
+}
+
+test "the names of three marks in a row don't run together" {
+  marks = List.filled_by(3, i => Mark { name: "s{i + 1}", at: [3.5 * F64(i), 70.0] })
+  drawing = marked_thigh(marks)
+  for (one, other) in [("s1", "s2"), ("s2", "s3"), ("s1", "s3")] {
+    expect gap_between(inked(drawing, one), inked(drawing, other)) >= 1.0
+  }
+
+  for mark in marks { expect lead_of(drawing, mark, marks) >= 1.0 }
+}
