@@ -546,3 +546,47 @@ test "the names of three marks in a row don't run together" {
 
   for mark in marks { expect lead_of(drawing, mark, marks) >= 1.0 }
 }
+
+// Expects each name to be plainly its own cross's, and to be whole, on a plate that has room.
+fn expect_plain_names(marks: List<Mark>) {
+  // The plate is 44 mm wide, and these marks are far from its holes.
+  plate = Sizes { hole: 400, rim: 100, web: 400, tilt: 0 }.parts(marks)[0]
+  drawing = draw_part(plate, 1, 2.0, point(0.0, 0.0)).text()
+  for i, mark in marks {
+    space = inked(drawing, mark.name)
+    expect lead_of(drawing, mark, marks) >= 1.0 and space.distance_to(mark.spot()) < 6.5
+    expect marks.all(other => space.distance_to(other.spot()) > 1.5)
+    for other in marks[..i] { expect gap_between(space, inked(drawing, other.name)) >= 1.0 }
+  }
+}
+
+fn mark_along(take name: Text, tilt: Tilt, length: F64) -> Mark {
+  spot = point(40.0, 100.0) + direction(F64(tilt).to_radians()) * length
+  Mark { name, at: [spot.x, spot.y] }
+}
+
+type Spacing = Int where 35 <= it <= 150
+
+test "two marks' names are told apart, whatever their lengths and wherever they lie" (
+  sizes: [NameSize; 2],
+  spacing: Spacing,
+  tilt: Tilt,
+) {
+  expect_plain_names([
+    mark_along("W".repeat(sizes[0]), tilt, 0.0),
+    mark_along("g".repeat(sizes[1]), tilt, F64(spacing) / 10.0),
+  ])
+}
+
+// The marks of a row are listed in the order of these keys.
+type Keys = List<u8> where 3 <= it.size <= 8
+
+test "the names in a row of marks are told apart, in whatever order they're listed" (
+  keys: Keys,
+  spacing: Spacing,
+  tilt: Tilt,
+) {
+  (apart, degrees) = (each(3.5, F64(spacing) / 10.0), each(0, 90, tilt))
+  places = List.filled_by(keys.size, i => i).sorted_by(i => keys[i])
+  expect_plain_names(places.map(i => mark_along("s{i}", degrees, apart * F64(i))))
+}
