@@ -65,8 +65,12 @@
   that's farthest from a cross. The axes' own labels never move.
 - A mark's name goes above, below or to one side of its cross, wherever it stays on the plate and
   clear of the holes, and then of other writing and crosses. For that it may go 2 mm farther out,
-  or as far as it takes to get past a hole. Earlier marks choose first. A name is never shrunk, and
-  one that runs over the edge gets room on the sheet.
+  or as far as it takes to get past a hole. A name is never shrunk, and one that runs over the edge
+  gets room on the sheet.
+- How near a name is to a cross is measured between their middles. Of the places that are 1 mm nearer
+  its own cross than any other, it takes one that's 2 mm nearer, by its edge too, or comes closest to
+  that. Earlier marks choose first, but give way to a later one that has nowhere else to go. A name
+  that gets no such place would rather be hard to tell apart than cover other writing or a cross.
 - A mark may be anywhere, even on a hole. Its cross is then punched out, but its name moves aside.
 - The templates go on the smallest of A4 to A0 that holds them upright, or else on a larger page.
   They're never scaled or split. The other two drawings are as large as their contents.

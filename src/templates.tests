@@ -590,3 +590,40 @@ test "the names in a row of marks are told apart, in whatever order they're list
   places = List.filled_by(keys.size, i => i).sorted_by(i => keys[i])
   expect_plain_names(places.map(i => mark_along("s{i}", degrees, apart * F64(i))))
 }
+
+test "the middle name of a close and slanting row finds the narrow way out" {
+  degrees = each(40..=50) + each(0, 90)
+  expect_plain_names(List.filled_by(3, i => mark_along("s{i}", degrees, 3.5 * F64(i))))
+}
+
+test "the middle name of a grid of marks, 7 mm apart, is told apart too" {
+  expect_plain_names(List.filled_by(9, i => {
+    Mark { name: "s{i}", at: [40.0 + 7.0 * F64(i % 3), 100.0 + 7.0 * F64(i / 3)] }
+  }))
+}
+
+test "the names of marks that are too close to tell well apart still lean their own ways" {
+  marks: List<Mark> = [Mark { name: "s1", at: [0.0, 70.0] }, Mark { name: "s2", at: [0.8, 70.0] }]
+  drawing = marked_thigh(marks)
+  for mark in marks { expect lead_of(drawing, mark, marks) > 0.79 }
+}
+
+type Crowd = List<Nearby> where it.size <= 12
+
+test "however crowded a plate of the default sizes is, no name is cut or leaves its mark" (
+  crowd: Crowd,
+  tilt: Tilt,
+) {
+  marks = List.filled_by(crowd.size, i => {
+    Mark { ..crowd[i].mark(), name: i.hex(1).repeat(crowd[i].name_size) }
+  })
+
+  plate = Sizes { hole: 40, rim: 300, web: 160, tilt }.parts(marks)[0]
+  drawing = draw_part(plate, 1, 2.0, point(0.0, 0.0)).text()
+  for mark in marks {
+    space = inked(drawing, mark.name)
+    expect 1.5 < space.distance_to(mark.spot()) < 6.5
+    expect space.corners().all(corner => plate.shape.polygon_distance(corner) < plate.shape.margin)
+    expect plate.holes.all(punched => space.distance_to(punched.center) > 2.0)
+  }
+}
