@@ -1,11 +1,5 @@
 # Notes
 
-## Open question
-- May a mark be named A, B, C or D? The ticket for marks allows any letter, and has the name written
-  just as it's given. But that would put a pivot letter on a third link, or away from its hole, which
-  breaks rule 3. So those four names are refused, on both plates. Names such as `a`, `A1` and `AB`
-  are allowed.
-
 ## Rules that must always hold
 1. The chosen linkage reaches all three poses, in order, without being taken apart. Its links
    keep their lengths, and A and D stay put.
@@ -24,7 +18,9 @@
     and `spacer_diameter` only change the choice, and the drawings of its poses and its sweep, if
     the linkage that would otherwise be chosen goes past that limit or works in no allowed order.
 11. Each mark that's printed is on its own plate's template, where I put it, with its name.
-12. A request without marks gets the same printout and drawings as before there were marks.
+12. A request without marks gets the same printout and drawings as before there were marks, except
+    where rule 4, 9 or 10, or the advice to use one pin, now gives another answer.
+13. A mark named A, B, C or D is refused, on both plates. Names such as `a`, `A1` and `AB` are allowed.
 
 ## Other rules
 - The steps turn bar AB one way, by at most 1° each, and the three poses are among them.
