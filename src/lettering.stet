@@ -179,20 +179,15 @@ fn move_distance(
   spots.sort_by(spot => distance(spot, usual.pose.origin))
 
   // A letter has far fewer places to go, so those are left for it.
-  var pencil = clutter.pencil
+  var avoided = clutter
   for i, letter in letters {
     if clutter.crowds_letter(letter) {
-      pencil.extend(ring(part.holes[i].center, hole_radius + letter_room))
+      avoided.pencil.extend(ring(part.holes[i].center, hole_radius + letter_room))
     }
   }
 
-  usual.at(
-    Clutter { ..clutter, pencil }.clearest(
-      usual.pose.origin,
-      spots,
-      (spot, other) => usual.at(spot).distance_to(other),
-    )
-  )
+  middle = avoided.clearest(usual.pose.origin, spots, (at, dot) => usual.at(at).distance_to(dot))
+  usual.at(middle)
 }
 
 // Returns other spots for a hole's letter: round the hole from its `usual` one, then farther out.
