@@ -1,8 +1,6 @@
 // Draws the four links and their spacers full size on one sheet, to be cut out.
 import markup
-import ./geometry { Point, Pose, distance, has_direction, is_short, is_within, point, toward }
-import ./labels
-import ./lettering { HoleRadius, Lettering, distance_font, hole_distance, is_beside, letter_font }
+import ./geometry { Point, Pose, point }
 import ./linkage { Pivot }
 import ./parts { Part }
 import ./report { coordinates, millimeters }
@@ -11,6 +9,9 @@ import ./shape { Bounds }
 import ./sheet { Heading }
 import ./stacking { Layer, Spacer, Stack }
 import ./svg { Font, Pen, ink, pencil }
+import ./writing/face { Axis, HoleRadius }
+import ./writing/hole_labels { distance_font, hole_distance, is_beside, letter_font }
+import ./writing/mark_names
 
 const gap = 8.0
 const cutting_pen = Pen { ..ink, width: 0.35 }
@@ -61,35 +62,20 @@ fn captioned(
   svg.group(name, top_left - corner, drawn)
 }
 
-const x_label_spot = point(6.2, 0.0)
-const y_label_spot = point(0.0, 6.8)
-
 // Marks a plate's origin and the directions of its x and y.
 fn axes() -> Html {
   font = Font { size: 2.2, color: pencil.color, anchor: :middle }
   svg.group("axes", point(0.0, 0.0), [
-    svg.line([point(5.0, 0.0), point(0.0, 0.0), point(0.0, 5.0)], pencil),
-    svg.text(x_label_spot, "x", font),
-    svg.text(y_label_spot, "y", font),
+    svg.line([Axis.x.tip, point(0.0, 0.0), Axis.y.tip], pencil),
+    svg.text(Axis.x.name_spot, "x", font),
+    svg.text(Axis.y.name_spot, "y", font),
   ])
-}
-
-// A plate has pencil lines between its holes and along its axes. Nothing moves on a bar.
-fn lettering_on(part: Part, hole_radius: HoleRadius) -> Lettering {
-  origin = point(0.0, 0.0)
-  lines = [
-    (part.holes[0].center, part.holes[1].center),
-    (origin, x_label_spot),
-    (origin, y_label_spot),
-  ]
-  dots = lines[..].flat_map(((from, to)) => List.filled_by(101, i => from.mix(to, F64(i) / 100.0)))
-  lettering.arrange(part, hole_radius, dots)
 }
 
 // The letters and the distance go on the part if they fit, so that they stay with it once it's cut.
 fn markings(part: Part, hole_radius: HoleRadius) -> List<Html> {
   (from, to) = (part.holes[0].center, part.holes[1].center)
-  placed = lettering_on(part, hole_radius)
+  placed = hole_labels.arrange(part, hole_radius)
   Pose { origin: distance_spot, x_axis: reading } = placed.hole_distance.pose
   font = Font { ..distance_font, degrees: reading.y.atan2(reading.x).to_degrees() }
   var marks: List<Html> = [
@@ -109,17 +95,16 @@ fn markings(part: Part, hole_radius: HoleRadius) -> List<Html> {
 }
 
 fn place_names(part: Part, hole_radius: HoleRadius) -> List<Point> {
-  axes_spaces =
-    [x_label_spot, y_label_spot][..].map(end => Bounds.of([point(0.0, 0.0), end]).grown(1.2))
-  labels.place_names(part, hole_radius, axes_spaces + lettering_on(part, hole_radius).spaces(part))
+  taken = face.axis_spaces() + hole_labels.arrange(part, hole_radius).spaces(part)
+  mark_names.place_names(part, hole_radius, taken)
 }
 
 // Draws each of the engineer's marks as a cross, with its name at the matching one of `name_spots`.
 fn draw_marks(part: Part, name_spots: [Point]) -> List<Html> {
   var drawn = List<Html>()
   for index, mark in part.marks {
-    cross = svg.cross(mark.spot(), labels.cross_reach, ink)
-    name = svg.text(name_spots[index], mark.name, labels.font)
+    cross = svg.cross(mark.spot(), face.cross_reach, ink)
+    name = svg.text(name_spots[index], mark.name, mark_names.font)
     drawn.push(svg.group("mark", point(0.0, 0.0), [cross, name]))
   }
 
@@ -131,7 +116,7 @@ fn part_bounds(part: Part, name_spots: [Point]) -> Bounds {
   var bounds = part.shape.bounds()
   for index, mark in part.marks {
     bounds =
-      bounds.joined(labels.cross_bounds(mark)).joined(labels.name_bounds(mark, name_spots[index]))
+      bounds.joined(face.cross_bounds(mark)).joined(mark_names.name_bounds(mark, name_spots[index]))
   }
 
   bounds

@@ -1,4 +1,4 @@
-import ./geometry { Pose, direction }
+import ./geometry { direction, distance, toward }
 import ./linkage { Bar, Linkage }
 import ./motion
 import ./request { Mark, Plate, Request }

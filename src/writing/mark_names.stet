@@ -1,15 +1,15 @@
 // Finds where to write the name of each mark on a plate.
-import ./geometry { Point, Pose, distance, point }
-import ./parts { Part }
-import ./request { Mark }
-import ./shape { Bounds }
-import ./svg { Font }
+import ../geometry { Point, distance, point }
+import ../parts { Part }
+import ../request { Mark }
+import ../shape { Bounds }
+import ../svg { Font }
+import ./face { cross_reach, cut_allowance, is_cut }
 
 // In a fixed-width typeface, the width of any name is known, and it looks unlike a pivot's letter.
 pub const font = Font { size: 2.8, anchor: :middle, is_fixed_width: true }
 
-// How far each arm of a mark's cross reaches, and how far its name keeps from that.
-pub const cross_reach = 1.5
+// How far a name keeps from the arms of its cross.
 const padding = 0.4
 
 // How much farther a name may go to get past other writing.
@@ -25,9 +25,6 @@ const ample_lead = 2.0
 
 // How often one name may choose a spot. There may be no way to suit them all.
 const max_turns = 30
-
-// Writing has to clear the line that's drawn along an edge or a hole.
-const cut_allowance = 0.2
 
 // Above and below come first, since a long name reaches least far from its mark there.
 const directions = [
@@ -55,8 +52,6 @@ pub fn name_bounds(mark: Mark, spot: Point) -> Bounds {
   Bounds { low: spot - half_size(mark.name), high: spot + half_size(mark.name) }
 }
 
-pub fn cross_bounds(mark: Mark) -> Bounds { Bounds.of([mark.spot()]).grown(cross_reach) }
-
 // Returns spots for a mark's name, in these directions, that leave `room` between the two.
 fn spots_around(mark: Mark, ways: [Point], room: F64) -> List<Point> {
   offset = half_size(mark.name) + point(room, room)
@@ -78,16 +73,6 @@ fn spots_for(mark: Mark, part: Part, hole_radius: F64) -> List<Point> {
   rooms.flat_map(room => spots_around(mark, directions, room + padding))
     + rooms.flat_map(room => spots_around(mark, slants, room + padding))
     + [snug_spot(mark)]
-}
-
-const upright = Pose { origin: point(0.0, 0.0), x_axis: point(1.0, 0.0) }
-
-// Whether cutting the part out or punching its holes would take away some of this space, which
-// lies on the part in `pose`.
-pub fn is_cut(space: Bounds, part: Part, hole_radius: F64, pose: Pose = upright) -> Bool {
-  (limit, reach) = (part.shape.margin - cut_allowance, hole_radius + cut_allowance)
-  space.corners().any(corner => part.shape.polygon_distance(pose.place(corner)) > limit)
-    or part.holes.any(hole => space.distance_to(pose.locate(hole.center)) < reach)
 }
 
 // Returns the spots that pass a test, or all of them if none does.

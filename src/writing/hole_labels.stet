@@ -1,13 +1,13 @@
-// Finds where to write the pivots' letters and the hole distance on a link.
+// Finds where to write what labels a link's holes: each pivot's letter, and the hole distance.
 import math { tau }
-import ./geometry {
+import ../geometry {
   Point, Pose, direction, distance, has_direction, is_short, is_within, point, toward,
 }
-import ./labels { cross_reach, is_cut }
-import ./parts { Part }
-import ./report { millimeters }
-import ./shape { Bounds }
-import ./svg { Font }
+import ../parts { Part }
+import ../report { millimeters }
+import ../shape { Bounds }
+import ../svg { Font }
+import ./face { HoleRadius, cross_reach, is_cut }
 
 pub const letter_font = Font { size: 3.8, anchor: :middle, is_bold: true }
 pub const distance_font = Font { size: 2.8, anchor: :middle }
@@ -27,8 +27,6 @@ const cross_room = cross_reach + 0.7
 
 // Writing that moves keeps this far from other writing, and from pencil lines if it can.
 const spacing = 0.7
-
-pub type HoleRadius = F64 where 0.0 <= it <= 5e5
 
 pub fn hole_distance(part: Part) -> Text {
   "{millimeters(distance(part.holes[0].center, part.holes[1].center))} mm"
@@ -242,8 +240,7 @@ fn Lettering.moved_letter(
 }
 
 // Puts a link's writing in its usual places, and then moves any that a mark's cross comes near.
-// `pencil` has points along the lines that are drawn on it.
-pub fn arrange(part: Part, hole_radius: HoleRadius, pencil: [Point]) -> Lettering {
+pub fn arrange(part: Part, hole_radius: HoleRadius) -> Lettering {
   claim every i in 0..2 {
     is_beside(result.letters[i].spot, part.holes[i].center, part.holes[1 - i].center, hole_radius)
   }
@@ -254,7 +251,7 @@ pub fn arrange(part: Part, hole_radius: HoleRadius, pencil: [Point]) -> Letterin
     place_letter(from, to, hole_radius, part.shape.margin),
     place_letter(to, from, hole_radius, part.shape.margin),
   ]
-  clutter = Clutter { crosses: part.marks.map(mark => mark.spot()), pencil }
+  clutter = Clutter { crosses: part.marks.map(mark => mark.spot()), pencil: face.pencil_dots(part) }
   strip = move_distance(place_distance(part, hole_radius), letters, part, hole_radius, clutter)
   var lettering = Lettering { letters, hole_distance: strip }
   lettering.letters[0] = lettering.moved_letter(0, part, hole_radius, clutter)

@@ -1,4 +1,4 @@
-import ./geometry { point }
+import ../geometry { point }
 
 test "both letters go below their link, whichever way it runs" {
   (along, down) = each(
