@@ -20,14 +20,14 @@ pub fn Heading.size(self) -> Point {
 }
 
 fn ruler(start: Point) -> Html {
-  var marks: List<Html> = [svg.line([start, start + point(100.0, 0.0)], ink)]
+  var drawn: List<Html> = [svg.line([start, start + point(100.0, 0.0)], ink)]
   for step in 0..=10 {
     foot = start + point(10.0 * F64(step), 0.0)
-    marks.push(svg.line([foot, foot + point(0.0, if step % 5 == 0 { 2.5 } else { 1.5 })], ink))
+    drawn.push(svg.line([foot, foot + point(0.0, if step % 5 == 0 { 2.5 } else { 1.5 })], ink))
   }
 
-  marks.push(svg.text(start + point(103.0, 1.0), ruler_note))
-  svg.group("ruler", point(0.0, 0.0), marks)
+  drawn.push(svg.text(start + point(103.0, 1.0), ruler_note))
+  svg.group("ruler", point(0.0, 0.0), drawn)
 }
 
 pub fn Heading.draw(self, top_left: Point) -> Html {

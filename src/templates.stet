@@ -9,8 +9,9 @@ import ./shape { Bounds }
 import ./sheet { Heading }
 import ./stacking { Layer, Spacer, Stack }
 import ./svg { Font, Pen, ink, pencil }
+import ./writing { Writing }
 import ./writing/face { Axis, HoleRadius }
-import ./writing/hole_labels { distance_font, hole_distance, is_beside, letter_font }
+import ./writing/hole_labels { HoleLabels, distance_font, hole_distance, is_beside, letter_font }
 import ./writing/mark_names
 
 const gap = 8.0
@@ -32,38 +33,28 @@ fn caption(part: Part, layer: Layer) -> List<Text> {
   lines
 }
 
-fn spacer_caption(spacer: Spacer) -> List<Text> { ["Spacer {spacer.place()}"] }
+// A link or a spacer with its caption, in its own coordinates. On the sheet it takes a footprint of
+// this `size`, whose top left is at `corner`.
+data Piece { kind: Text, drawn: List<Html>, corner: Point, size: Point }
 
-// A spacer is drawn around the origin.
-fn spacer_bounds(diameter: F64) -> Bounds { Bounds.of([point(0.0, 0.0)]).grown(diameter / 2.0) }
-
-// Returns the space that a piece and the lines of its caption take on the sheet.
-fn footprint(bounds: Bounds, lines: [Text]) -> Point {
+// Writes a caption above a drawing that lies within `bounds`.
+fn captioned(kind: Str, take drawn: List<Html>, bounds: Bounds, lines: [Text]) -> Piece {
   var size = bounds.size() + point(0.0, caption_line_height * F64(lines.size) + 1.0)
-  for line in lines { size.x = max(size.x, caption_font.width_of(line)) }
-  size
-}
-
-// Puts a piece's drawing under its caption, in the footprint whose top left corner is given.
-fn captioned(
-  name: Str,
-  take drawn: List<Html>,
-  bounds: Bounds,
-  lines: [Text],
-  top_left: Point,
-) -> Html {
-  corner = point(bounds.low.x, bounds.low.y + footprint(bounds, lines).y)
+  corner = point(bounds.low.x, bounds.low.y + size.y)
   for index, line in lines {
+    size.x = max(size.x, caption_font.width_of(line))
     drawn.push(
       svg.text(corner - point(0.0, caption_line_height * (F64(index) + 0.4)), line, caption_font)
     )
   }
 
-  svg.group(name, top_left - corner, drawn)
+  Piece { kind, drawn, corner, size }
 }
 
-// Marks a plate's origin and the directions of its x and y.
-fn axes() -> Html {
+fn Piece.at(self, top_left: Point) -> Html { svg.group(@kind, top_left - @corner, @drawn) }
+
+// Shows a plate's origin and the directions of its x and y.
+fn draw_axes() -> Html {
   font = Font { size: 2.2, color: pencil.color, anchor: :middle }
   svg.group("axes", point(0.0, 0.0), [
     svg.line([Axis.x.tip, point(0.0, 0.0), Axis.y.tip], pencil),
@@ -72,31 +63,24 @@ fn axes() -> Html {
   ])
 }
 
-// The letters and the distance go on the part if they fit, so that they stay with it once it's cut.
-fn markings(part: Part, hole_radius: HoleRadius) -> List<Html> {
+// Draws a link's holes with their letters, and the line between them with its length.
+fn draw_holes(part: Part, hole_radius: HoleRadius, labels: HoleLabels) -> List<Html> {
   (from, to) = (part.holes[0].center, part.holes[1].center)
-  placed = hole_labels.arrange(part, hole_radius)
-  Pose { origin: distance_spot, x_axis: reading } = placed.hole_distance.pose
+  Pose { origin: distance_spot, x_axis: reading } = labels.hole_distance.pose
   font = Font { ..distance_font, degrees: reading.y.atan2(reading.x).to_degrees() }
-  var marks: List<Html> = [
+  var drawn: List<Html> = [
     svg.line([from, to], Pen { ..pencil, is_dashed: true }),
     svg.text(distance_spot, hole_distance(part), font),
   ]
   for index, hole in part.holes {
-    marks.push(svg.circle(hole.center, hole_radius, ink))
-    marks.push(svg.cross(hole.center, hole_radius, pencil))
-    letter = placed.letters[index]
+    drawn.push(svg.circle(hole.center, hole_radius, ink))
+    drawn.push(svg.cross(hole.center, hole_radius, pencil))
+    letter = labels.letters[index]
     scaled = Font { ..letter_font, size: letter_font.size * letter.scale }
-    marks.push(svg.text(letter.spot, hole.pivot.letter, scaled))
+    drawn.push(svg.text(letter.spot, hole.pivot.letter, scaled))
   }
 
-  if part.is_plate { marks.push(axes()) }
-  marks
-}
-
-fn place_names(part: Part, hole_radius: HoleRadius) -> List<Point> {
-  taken = face.axis_spaces() + hole_labels.arrange(part, hole_radius).spaces(part)
-  mark_names.place_names(part, hole_radius, taken)
+  drawn
 }
 
 // Draws each of the engineer's marks as a cross, with its name at the matching one of `name_spots`.
@@ -111,18 +95,7 @@ fn draw_marks(part: Part, name_spots: [Point]) -> List<Html> {
   drawn
 }
 
-// A mark that runs over a plate's edge still has to keep off the captions and the other pieces.
-fn part_bounds(part: Part, name_spots: [Point]) -> Bounds {
-  var bounds = part.shape.bounds()
-  for index, mark in part.marks {
-    bounds =
-      bounds.joined(face.cross_bounds(mark)).joined(mark_names.name_bounds(mark, name_spots[index]))
-  }
-
-  bounds
-}
-
-fn draw_part(part: Part, layer: Layer, hole_radius: HoleRadius, top_left: Point) -> Html {
+fn draw_part(part: Part, layer: Layer, hole_radius: HoleRadius) -> Piece {
   // A pivot's letter is only ever written beside that pivot's hole.
   claim before svg.text(spot, words, _) {
     every pivot: Pivot {
@@ -145,22 +118,23 @@ fn draw_part(part: Part, layer: Layer, hole_radius: HoleRadius, top_left: Point)
     svg.cross(point(mark.at[0], mark.at[1]), _, _) called and svg.text(_, mark.name, _) called
   }
 
-  name_spots = place_names(part, hole_radius)
+  placed = Writing(part, hole_radius)
   var drawn: List<Html> = [svg.outline(part.shape, cutting_pen)]
-  drawn.extend(markings(part, hole_radius))
-  drawn.extend(draw_marks(part, name_spots))
-  captioned("link", drawn, part_bounds(part, name_spots), caption(part, layer), top_left)
+  drawn.extend(draw_holes(part, hole_radius, placed.labels))
+  if part.is_plate { drawn.push(draw_axes()) }
+  drawn.extend(draw_marks(part, placed.name_spots))
+  captioned("link", drawn, placed.room_for(part), caption(part, layer))
 }
 
 // The ring gets no letter, since each pivot letter is on just two pieces.
-fn draw_spacer(spacer: Spacer, diameter: F64, hole_radius: HoleRadius, top_left: Point) -> Html {
+fn draw_spacer(spacer: Spacer, diameter: F64, hole_radius: HoleRadius) -> Piece {
   center = point(0.0, 0.0)
   ring: List<Html> = [
     svg.circle(center, diameter / 2.0, cutting_pen),
     svg.circle(center, hole_radius, ink),
     svg.cross(center, hole_radius, pencil),
   ]
-  captioned("spacer", ring, spacer_bounds(diameter), spacer_caption(spacer), top_left)
+  captioned("spacer", ring, Bounds.of([center]).grown(diameter / 2.0), ["Spacer {spacer.place()}"])
 }
 
 // Where each footprint's top left corner goes, and the size of them all together.
@@ -222,24 +196,17 @@ fn heading(paper: Str, hole_diameter: F64) -> Heading {
 }
 
 pub fn draw(parts: [Part], stack: Stack, hole_diameter: Length) -> Text {
-  heading_size = heading(Paper.a4.title, hole_diameter).size()
-  diameter = stack.spacer_diameter
-  footprints = parts.map(part => {
-    bounds = part_bounds(part, place_names(part, hole_diameter / 2.0))
-    footprint(bounds, caption(part, stack.layer_of(part.link)))
-  }) + stack.spacers.map(spacer => footprint(spacer_bounds(diameter), spacer_caption(spacer)))
+  hole_radius = hole_diameter / 2.0
+  pieces = parts.map(part => draw_part(part, stack.layer_of(part.link), hole_radius))
+    + stack.spacers.map(spacer => draw_spacer(spacer, stack.spacer_diameter, hole_radius))
 
-  page = choose_page(footprints, heading_size)
+  heading_size = heading(Paper.a4.title, hole_diameter).size()
+  page = choose_page(pieces.map(piece => piece.size), heading_size)
   top = heading(page.title, hole_diameter)
   top_left = point(sheet.margin, -sheet.margin)
   var drawn: List<Html> = [top.draw(top_left)]
-  corners = page.layout.corners.map(corner => top_left - point(0.0, heading_size.y) + corner)
-  for index, part in parts {
-    drawn.push(draw_part(part, stack.layer_of(part.link), hole_diameter / 2.0, corners[index]))
-  }
-
-  for index, spacer in stack.spacers {
-    drawn.push(draw_spacer(spacer, diameter, hole_diameter / 2.0, corners[parts.size + index]))
+  for index, piece in pieces {
+    drawn.push(piece.at(top_left - point(0.0, heading_size.y) + page.layout.corners[index]))
   }
 
   svg.document(

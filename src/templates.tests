@@ -78,6 +78,10 @@ test "parts never overlap or leave the page" (sides: Sides) {
   }
 }
 
+fn template_of(part: Part, hole_radius: HoleRadius) -> Text {
+  draw_part(part, 1, hole_radius).at(point(0.0, 0.0)).text()
+}
+
 // Returns the one piece of text with these words in a drawing.
 fn text_element(drawing: Str, words: Str) -> Text {
   [line] = drawing.lines().filter(line => line.ends_with(">{words}</text>")) else {
@@ -103,7 +107,7 @@ fn written_at(drawing: Str, words: Str) -> Point {
 test "a letter is beside its own hole, and stays on the link when that's cut out" {
   request = Request { ..knee(), link_width: each(4.5, 8.0, 13.0, 13.3, 16.0, 40.0) }
   for part in parts.parts_of(search.best_linkage(request, each(8, 9)), request) {
-    drawing = draw_part(part, 1, 2.0, point(0.0, 0.0)).text()
+    drawing = template_of(part, 2.0)
     for hole in part.holes {
       spot = written_at(drawing, hole.pivot.letter)
 
@@ -120,7 +124,7 @@ test "the example keeps its letters with 12 mm holes, or on narrow and short lin
     Request { ..knee(), link_width: 8.0, min_hole_distance: 10.0 },
   )
   for part in parts.parts_of(search.best_linkage(request, 40), request) {
-    drawing = draw_part(part, 1, request.hole_diameter / 2.0, point(0.0, 0.0)).text()
+    drawing = template_of(part, request.hole_diameter / 2.0)
     for hole in part.holes {
       expect part.shape.polygon_distance(written_at(drawing, hole.pivot.letter)) < part.shape.margin
     }
@@ -130,7 +134,7 @@ test "the example keeps its letters with 12 mm holes, or on narrow and short lin
 test "the example's bars keep their hole distances when they're narrow" {
   request = Request { ..knee(), link_width: each(5.0, 8.0) }
   bar = parts.parts_of(search.best_linkage(request, 8), request)[2]
-  drawing = draw_part(bar, 1, 2.0, point(0.0, 0.0)).text()
+  drawing = template_of(bar, 2.0)
 
   // The digits reach 1 mm above their middle.
   expect written_at(drawing, "54.95 mm").y + 1.0 < bar.shape.margin
@@ -176,7 +180,7 @@ test "whatever a link's sizes, cutting and punching it leaves both its letters w
   (rim, web) = (sizes.width() / 2.0 - sizes.radius(), sizes.length() - 2.0 * sizes.radius())
   has_room = rim >= 1.2 or (web >= 2.4 and sizes.width() >= 1.1)
   for part in sizes.parts() {
-    drawing = draw_part(part, 1, sizes.radius(), point(0.0, 0.0)).text()
+    drawing = template_of(part, sizes.radius())
     for i, hole in part.holes {
       (letter, other) = (hole.pivot.letter, part.holes[1 - i])
       (spot, reach) = (written_at(drawing, letter), letter_radius(drawing, letter))
@@ -197,7 +201,7 @@ test "whatever a link's sizes, cutting and punching it leaves both its letters w
 test "a hole distance never covers a letter, and stays on a link that has room" (sizes: Sizes) {
   has_room = sizes.width() >= 3.0 and sizes.length() - 2.0 * sizes.radius() >= 24.0
   for part in sizes.parts() {
-    drawing = draw_part(part, 1, sizes.radius(), point(0.0, 0.0)).text()
+    drawing = template_of(part, sizes.radius())
     label = hole_distance(part)
     (spot, size) = (written_at(drawing, label), written_size(drawing, label))
     (half_width, half_height) = (0.3 * size * F64(label.size), 0.36 * size)
@@ -263,7 +267,7 @@ test "on a plate of the default sizes or wider, a name is beside its mark, and i
   sizes = Sizes { hole, rim, web, tilt }
   mark = each(nearby.mark(), Nearby { ..nearby, x: 0, y: 0 }.mark())
   plate = sizes.parts([mark])[0]
-  space = inked(draw_part(plate, 1, sizes.radius(), point(0.0, 0.0)).text(), mark.name)
+  space = inked(template_of(plate, sizes.radius()), mark.name)
   expect 1.5 < space.distance_to(mark.spot()) < 1.5 * max(sizes.radius(), 3.5) + 1.2
   expect space.corners().all(corner => plate.shape.polygon_distance(corner) < plate.shape.margin)
   expect plate.holes.all(punched => space.distance_to(punched.center) > sizes.radius())
@@ -273,10 +277,10 @@ test "on a plate of any sizes, a mark is written, inside the room that the plate
   nearby: Nearby,
   sizes: Sizes,
 ) {
-  (mark, top_left) = (nearby.mark(), point(0.0, 0.0))
+  mark = nearby.mark()
   plate = sizes.parts([mark])[0]
-  drawing = draw_part(plate, 1, sizes.radius(), top_left).text()
-  room = part_bounds(plate, place_names(plate, sizes.radius()))
+  drawing = template_of(plate, sizes.radius())
+  room = Writing(plate, sizes.radius()).room_for(plate)
   for space in [inked(drawing, mark.name), Bounds.of([mark.spot()]).grown(1.5)] {
     expect space.corners().all(corner => room.distance_to(corner) < 0.001)
     expect written_at(drawing, "D at {coordinates(plate.holes[1].center)}").y - 1.5 > space.high.y
@@ -296,7 +300,7 @@ test "on a roomy plate, a name keeps off the letters, the hole distance and the 
   spot = nearby.mark().spot() / 2.0 + along * (0.8 * F64(share))
   mark = Mark { ..nearby.mark(), at: [spot.x, spot.y] }
   plate = sizes.parts([mark])[0]
-  drawing = draw_part(plate, 1, 2.0, point(0.0, 0.0)).text()
+  drawing = template_of(plate, 2.0)
   space = inked(drawing, mark.name)
   for words in ["A", "D", "x", "y"] {
     expect space.distance_to(written_at(drawing, words)) > letter_radius(drawing, words)
@@ -337,7 +341,7 @@ test "on a crowded plate, a name still isn't cut" {
   )
   mark = Mark { name: "WWWWW", at: [x, y] }
   plate = sizes.parts([mark])[0]
-  space = inked(draw_part(plate, 1, 2.0, point(0.0, 0.0)).text(), mark.name)
+  space = inked(template_of(plate, 2.0), mark.name)
   expect space.distance_to(mark.spot()) < 6.0 and space.distance_to(plate.holes[0].center) > 2.0
   expect space.corners().all(corner => plate.shape.polygon_distance(corner) < plate.shape.margin)
 }
@@ -345,7 +349,7 @@ test "on a crowded plate, a name still isn't cut" {
 test "the name of a mark that's on a pivot's letter goes past that letter" {
   mark = Mark { name: each("W", "WWWWWW"), at: [0.0, each(-3.1, -4.6)] }
   plate = Sizes { hole: 400, rim: 100, web: 400, tilt: 0 }.parts([mark])[0]
-  drawing = draw_part(plate, 1, 2.0, point(0.0, 0.0)).text()
+  drawing = template_of(plate, 2.0)
   expect inked(drawing, mark.name).distance_to(written_at(drawing, "A"))
     > letter_radius(drawing, "A")
 }
@@ -389,14 +393,14 @@ fn knee_plates(thigh: List<Mark> = [], shin: List<Mark> = []) -> [Part; 2] {
 
 test "a cross doesn't make the example's C look like a G" {
   mark = Mark { name: "P", at: [35.6, 38.0] }
-  drawing = draw_part(knee_plates(shin: [mark])[1], 1, 2.0, point(0.0, 0.0)).text()
+  drawing = template_of(knee_plates(shin: [mark])[1], 2.0)
   expect arms(mark).all(spot => from_letter(drawing, "C", spot) > 0.5)
 }
 
 test "a cross doesn't hide a digit of the example's hole distance" {
   mark = Mark { name: "P", at: [-14.5, 23.6] }
   plate = knee_plates(thigh: [mark])[0]
-  drawing = draw_part(plate, 1, 2.0, point(0.0, 0.0)).text()
+  drawing = template_of(plate, 2.0)
   expect hole_distance(plate) == "30.14 mm"
   expect arms(mark).all(spot => from_distance(drawing, plate, spot) > 0.5)
 }
@@ -411,7 +415,7 @@ data Marked { plate: Part, hole_radius: F64, plain: Text, drawing: Text }
 
 fn Marked.new(sizes: Sizes, intruders: [Intruder]) -> Marked {
   bare = sizes.parts()[0]
-  plain = draw_part(bare, 1, sizes.radius(), point(0.0, 0.0)).text()
+  plain = template_of(bare, sizes.radius())
   marks = intruders.map(one => {
     words: List<Text> = ["A", "D", hole_distance(bare)]
     spot = written_at(plain, words[one.target]) + point(F64(one.x), F64(one.y)) / 20.0
@@ -419,7 +423,7 @@ fn Marked.new(sizes: Sizes, intruders: [Intruder]) -> Marked {
   })
 
   plate = sizes.parts(marks)[0]
-  drawing = draw_part(plate, 1, sizes.radius(), point(0.0, 0.0)).text()
+  drawing = template_of(plate, sizes.radius())
   Marked { plate, hole_radius: sizes.radius(), plain, drawing }
 }
 
@@ -496,7 +500,7 @@ test "a letter gets out between four crosses, and the hole distance gets past a 
   field = List.filled_by(36, i => a.mix(d, 0.5) + point(F64(i % 6) - 2.5, F64(i / 6) - 2.5) * 3.0)
   marks = (around_d + field).map(spot => Mark { name: "P", at: [spot.x, spot.y] })
   plate = knee_plates(thigh: marks)[0]
-  drawing = draw_part(plate, 1, 2.0, point(0.0, 0.0)).text()
+  drawing = template_of(plate, 2.0)
   for spot in marks.flat_map(arms) {
     expect from_letter(drawing, "D", spot) > 0.5 and from_distance(drawing, plate, spot) > 0.5
   }
@@ -527,9 +531,7 @@ fn gap_between(one: Bounds, other: Bounds) -> F64 {
 }
 
 // Returns the template of the example's thigh plate, with these marks.
-fn marked_thigh(marks: List<Mark>) -> Text {
-  draw_part(knee_plates(thigh: marks)[0], 1, 2.0, point(0.0, 0.0)).text()
-}
+fn marked_thigh(marks: List<Mark>) -> Text { template_of(knee_plates(thigh: marks)[0], 2.0) }
 
 test "a name isn't written halfway between two crosses" {
   marks: List<Mark> = [Mark { name: "s1", at: [0.0, 70.0] }, Mark { name: "s2", at: [0.0, 77.0] }]
@@ -551,7 +553,7 @@ test "the names of three marks in a row don't run together" {
 fn expect_plain_names(marks: List<Mark>) {
   // The plate is 44 mm wide, and these marks are far from its holes.
   plate = Sizes { hole: 400, rim: 100, web: 400, tilt: 0 }.parts(marks)[0]
-  drawing = draw_part(plate, 1, 2.0, point(0.0, 0.0)).text()
+  drawing = template_of(plate, 2.0)
   for i, mark in marks {
     space = inked(drawing, mark.name)
     expect lead_of(drawing, mark, marks) >= 1.0 and space.distance_to(mark.spot()) < 6.5
@@ -619,7 +621,7 @@ test "however crowded a plate of the default sizes is, no name is cut or leaves 
   })
 
   plate = Sizes { hole: 40, rim: 300, web: 160, tilt }.parts(marks)[0]
-  drawing = draw_part(plate, 1, 2.0, point(0.0, 0.0)).text()
+  drawing = template_of(plate, 2.0)
   for mark in marks {
     space = inked(drawing, mark.name)
     expect 1.5 < space.distance_to(mark.spot()) < 6.5

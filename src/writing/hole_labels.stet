@@ -209,11 +209,11 @@ fn is_plainly_beside(spot: Point, hole: Point, other_hole: Point, hole_radius: F
     and offset.dot(toward(hole, other_hole)) + 1.0 < distance(hole, other_hole) / 2.0
 }
 
-// Where a link's writing goes. The letters are in the order of its holes.
-pub data Lettering { letters: [Letter; 2], hole_distance: Strip }
+// Where a link's labels go. The letters are in the order of its holes.
+pub data HoleLabels { letters: [Letter; 2], hole_distance: Strip }
 
 // Returns one of the letters, moved if a cross is near it.
-fn Lettering.moved_letter(
+fn HoleLabels.moved_letter(
   self,
   index: Size,
   part: Part,
@@ -239,8 +239,8 @@ fn Lettering.moved_letter(
   Letter { ..usual, spot }
 }
 
-// Puts a link's writing in its usual places, and then moves any that a mark's cross comes near.
-pub fn arrange(part: Part, hole_radius: HoleRadius) -> Lettering {
+// Puts a link's labels in their usual places, and then moves any that a mark's cross comes near.
+pub fn place_labels(part: Part, hole_radius: HoleRadius) -> HoleLabels {
   claim every i in 0..2 {
     is_beside(result.letters[i].spot, part.holes[i].center, part.holes[1 - i].center, hole_radius)
   }
@@ -253,14 +253,14 @@ pub fn arrange(part: Part, hole_radius: HoleRadius) -> Lettering {
   ]
   clutter = Clutter { crosses: part.marks.map(mark => mark.spot()), pencil: face.pencil_dots(part) }
   strip = move_distance(place_distance(part, hole_radius), letters, part, hole_radius, clutter)
-  var lettering = Lettering { letters, hole_distance: strip }
-  lettering.letters[0] = lettering.moved_letter(0, part, hole_radius, clutter)
-  lettering.letters[1] = lettering.moved_letter(1, part, hole_radius, clutter)
-  lettering
+  var labels = HoleLabels { letters, hole_distance: strip }
+  labels.letters[0] = labels.moved_letter(0, part, hole_radius, clutter)
+  labels.letters[1] = labels.moved_letter(1, part, hole_radius, clutter)
+  labels
 }
 
 // Returns rectangles that cover a part's letters and its hole distance.
-pub fn Lettering.spaces(self, part: Part) -> List<Bounds> {
+pub fn HoleLabels.spaces(self, part: Part) -> List<Bounds> {
   var spaces = @letters[..].map(letter => Bounds.of([letter.spot]).grown(letter.reach()))
 
   // The distance may be tilted, so each of its characters gets a square.
