@@ -56,6 +56,9 @@ pub data Letter { spot: Point, scale: F64 }
 
 fn Letter.reach(self) -> F64 { letter_reach * @scale }
 
+// A letter's reach is to its corners. Its sides are only 1/√2 as far out, which is rounded up here.
+fn Letter.ink_space(self) -> Bounds { Bounds.of([@spot]).grown(0.75 * @reach()) }
+
 // A letter goes below its hole, or between the holes if it can be larger there, and shrinks to stay
 // on the link. If it would be too small to read, it's written full size over the edge.
 fn place_letter(hole: Point, other_hole: Point, hole_radius: HoleRadius, margin: F64) -> Letter {
@@ -101,6 +104,16 @@ fn Strip.keeps_off(self, letter: Letter) -> Bool {
   @distance_to(letter.spot) >= letter.reach() + spacing
 }
 
+// Returns an upright square for each character of a hole distance. Names are only compared with
+// upright rectangles, and one that held a whole tilted strip would waste much room. The squares
+// don't cover quite the same ground as `space`, so using either for both jobs would move writing.
+fn Strip.character_spaces(self, count: Size) -> List<Bounds> {
+  List.filled_by(count, index => {
+    along = (F64(index) - F64(count - 1) / 2.0) * distance_font.width_of("0")
+    Bounds.of([@pose.place(point(along, 0.0))]).grown(distance_font.size / 2.0)
+  })
+}
+
 // Returns where the hole distance goes if no cross is in the way.
 fn place_distance(part: Part, hole_radius: HoleRadius) -> Strip {
   (from, to) = (part.holes[0].center, part.holes[1].center)
@@ -112,25 +125,32 @@ fn place_distance(part: Part, hole_radius: HoleRadius) -> Strip {
   Strip { pose: Pose { origin: middle, x_axis: reading }, space: Bounds { low: -half, high: half } }
 }
 
-// What writing has to get clear of, and what it had better not cover once it moves.
+// The middles of the crosses, which writing has to get clear of, and points along the pencil lines,
+// which it had better not cover once it moves.
 data Clutter { crosses: List<Point>, pencil: List<Point> }
 
 fn Clutter.crowds_letter(self, letter: Letter) -> Bool {
   @crosses.any(cross => distance(letter.spot, cross) - letter.reach() < cross_room)
 }
 
-// Returns the first spot that's clear of every cross, trying those that are clear of the pencil
-// lines first. If there's none, it's the one with the most room, which may be the `usual` one.
+// Returns the first spot that's clear of every cross, trying those that are clear of the `avoided`
+// points first. If there's none, it's the one with the most room, which may be the `usual` one.
 // `gap` says how far writing at a spot would be from a point.
-fn Clutter.clearest(self, usual: Point, spots: [Point], gap: fn(Point, Point) -> F64) -> Point {
+fn Clutter.clearest(
+  self,
+  usual: Point,
+  spots: [Point],
+  avoided: [Point],
+  gap: fn(Point, Point) -> F64,
+) -> Point {
   claim identical(result, usual) or spots.any(spot => identical(result, spot))
 
   var best = usual, best_room = @crosses.map(cross => gap(usual, cross)).min() else cross_room
-  for may_cover_pencil in [false, true] {
+  for may_cover_avoided in [false, true] {
     for spot in spots {
       if best_room >= cross_room { return best }
       if @crosses.all(cross => gap(spot, cross) > best_room)
-          and (may_cover_pencil or @pencil.all(dot => gap(spot, dot) >= spacing)) {
+          and (may_cover_avoided or avoided.all(dot => gap(spot, dot) >= spacing)) {
         best = spot
         best_room = @crosses.map(cross => gap(spot, cross)).min() else cross_room
       }
@@ -176,23 +196,31 @@ fn move_distance(
 
   spots.sort_by(spot => distance(spot, usual.pose.origin))
 
-  // A letter has far fewer places to go, so those are left for it.
-  var avoided = clutter
+  // A letter has far fewer places to go, so a ring round its hole is left for it.
+  var avoided = copy clutter.pencil
   for i, letter in letters {
     if clutter.crowds_letter(letter) {
-      avoided.pencil.extend(ring(part.holes[i].center, hole_radius + letter_room))
+      avoided.extend(ring(part.holes[i].center, hole_radius + letter_room))
     }
   }
 
-  middle = avoided.clearest(usual.pose.origin, spots, (at, dot) => usual.at(at).distance_to(dot))
+  middle = clutter.clearest(usual.pose.origin, spots, avoided, (at, dot) => {
+    usual.at(at).distance_to(dot)
+  })
+
   usual.at(middle)
 }
+
+// How much farther from its hole a letter may go. A full-size one starts 2.6 mm past the edge, and
+// has to stay within 3 mm of it in x and in y. So 0.35 still fits all the way round. The rest only
+// fit toward the diagonals, and go on in steps of about 0.7 to the last that fits by a 4 mm hole.
+const letter_detours = [0.0, 0.35, 1.0, 1.7, 2.4]
 
 // Returns other spots for a hole's letter: round the hole from its `usual` one, then farther out.
 fn spots_beside(hole: Point, other_hole: Point, hole_radius: F64, usual: Point) -> List<Point> {
   claim every spot in result { is_beside(spot, hole, other_hole, hole_radius) }
 
-  spots = [0.0, 0.35, 1.0, 1.7, 2.4][..].flat_map(farther => {
+  spots = letter_detours[..].flat_map(farther => {
     ring(hole, distance(hole, usual) + farther).sorted_by(spot => distance(spot, usual))
   })
 
@@ -229,13 +257,16 @@ fn HoleLabels.moved_letter(
 
   (hole, other_hole) = (part.holes[index].center, part.holes[1 - index].center)
   spots = spots_beside(hole, other_hole, hole_radius, usual.spot).filter(spot => {
-    not is_cut(Bounds.of([spot]).grown(0.75 * usual.reach()), part, hole_radius)
+    moved = Letter { ..usual, spot }
+    not is_cut(moved.ink_space(), part, hole_radius)
       and distance(spot, neighbor.spot) >= usual.reach() + neighbor.reach() + spacing
-      and @hole_distance.keeps_off(Letter { ..usual, spot })
+      and @hole_distance.keeps_off(moved)
   })
 
-  spot =
-    clutter.clearest(usual.spot, spots, (middle, other) => distance(middle, other) - usual.reach())
+  spot = clutter.clearest(usual.spot, spots, clutter.pencil, (middle, other) => {
+    distance(middle, other) - usual.reach()
+  })
+
   Letter { ..usual, spot }
 }
 
@@ -259,17 +290,9 @@ pub fn place_labels(part: Part, hole_radius: HoleRadius) -> HoleLabels {
   labels
 }
 
-// Returns rectangles that cover a part's letters and its hole distance.
+// Returns upright rectangles that cover a part's letters and its hole distance. A mark's name keeps
+// out of these.
 pub fn HoleLabels.spaces(self, part: Part) -> List<Bounds> {
-  var spaces = @letters[..].map(letter => Bounds.of([letter.spot]).grown(letter.reach()))
-
-  // The distance may be tilted, so each of its characters gets a square.
-  count = hole_distance(part).size
-  for index in 0..count {
-    along = (F64(index) - F64(count - 1) / 2.0) * distance_font.width_of("0")
-    middle = @hole_distance.pose.place(point(along, 0.0))
-    spaces.push(Bounds.of([middle]).grown(distance_font.size / 2.0))
-  }
-
-  spaces
+  @letters[..].map(letter => Bounds.of([letter.spot]).grown(letter.reach()))
+    + @hole_distance.character_spaces(hole_distance(part).size)
 }

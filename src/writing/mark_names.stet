@@ -58,39 +58,43 @@ fn spots_around(mark: Mark, ways: [Point], room: F64) -> List<Point> {
   ways.map(way => mark.spot() + way.times(offset))
 }
 
+// A spot that a name could take. A snug one crowds the name's own cross, so any other is better.
+data Candidate { spot: Point, is_snug: Bool = false }
+
 // No character rises as far as a tail hangs, so a name can come nearest to its cross from below.
-fn snug_spot(mark: Mark) -> Point {
-  mark.spot() - point(0.0, cross_reach + 0.3 + font.size * 0.4)
+fn snug_candidate(mark: Mark) -> Candidate {
+  Candidate { spot: mark.spot() - point(0.0, cross_reach + 0.3 + font.size * 0.4), is_snug: true }
 }
 
 // Returns the spots to try, tidiest first. A name may have to go farther to get past a hole.
-fn spots_for(mark: Mark, part: Part, hole_radius: F64) -> List<Point> {
+fn candidates_for(mark: Mark, part: Part, hole_radius: F64) -> List<Candidate> {
   var rooms: List<F64> = [cross_reach, cross_reach + detour]
   reach = hole_radius + cut_allowance + half_size(mark.name).x
   is_near_hole = part.holes.any(hole => distance(hole.center, mark.spot()) < reach)
   if is_near_hole and hole_radius > cross_reach { rooms.push(hole_radius) }
   rooms.sort_by(room => room)
-  rooms.flat_map(room => spots_around(mark, directions, room + padding))
+  spots = rooms.flat_map(room => spots_around(mark, directions, room + padding))
     + rooms.flat_map(room => spots_around(mark, slants, room + padding))
-    + [snug_spot(mark)]
+  spots.map(spot => Candidate { spot }) + [snug_candidate(mark)]
 }
 
 // Returns the spots that pass a test, or all of them if none does.
-fn prefer(take spots: List<Point>, passes: fn(Point) -> Bool) -> List<Point> {
+fn prefer<T: Copy>(take spots: List<T>, passes: fn(T) -> Bool) -> List<T> {
   passing = spots.filter(passes)
   if passing.is_empty() { spots } else { passing }
 }
 
 // A mark, the spots that its name could take, and the other marks' crosses that are near those.
-data Site { mark: Mark, spots: List<Point>, others: List<Point> }
+data Site { mark: Mark, candidates: List<Candidate>, others: List<Point> }
 
 // Being cut off is the worst fault, so a spot where that happens is only kept if they all are.
 fn Site.new(index: Size, crosses: [Point], part: Part, hole_radius: F64) -> Site {
   mark = part.marks[index]
-  spots = prefer(spots_for(mark, part, hole_radius), spot => {
-    not is_cut(name_bounds(mark, spot), part, hole_radius)
+  candidates = prefer(candidates_for(mark, part, hole_radius), candidate => {
+    not is_cut(name_bounds(mark, candidate.spot), part, hole_radius)
   })
 
+  spots = candidates.map(candidate => candidate.spot)
   farthest = spots.map(spot => distance(spot, mark.spot())).max() else panic("a name has spots")
   nearby = extent_of(mark, spots).grown(farthest + ample_lead)
   var others = List<Point>()
@@ -98,7 +102,7 @@ fn Site.new(index: Size, crosses: [Point], part: Part, hole_radius: F64) -> Site
     if i != index and nearby.overlaps(Bounds { low: cross, high: cross }) { others.push(cross) }
   }
 
-  Site { mark, spots, others }
+  Site { mark, candidates, others }
 }
 
 // Returns the space that a name's spots take, all together.
@@ -139,18 +143,22 @@ fn Site.plainness(self, spot: Point) -> F64 {
 
 // Returns the spots that have no fault unless another name comes near, with the plainest first.
 fn Site.good_spots(self, writing: [Bounds]) -> List<Point> {
-  good = @spots.filter(spot => {
+  good = @candidates.filter(candidate => {
+    spot = candidate.spot
     @leads(spot, least_lead) and not @covers_cross(spot) and not @covers(spot, writing)
   })
 
-  good.sorted_by(spot => (spot == snug_spot(@mark), -@plainness(spot)))
+  good
+    .sorted_by(candidate => (candidate.is_snug, -@plainness(candidate.spot)))
+    .map(candidate => candidate.spot)
 }
 
 // Returns the least bad spot for a name that couldn't get a good one.
 fn Site.last_resort(self, writing: [Bounds], names: [Bounds]) -> Point {
-  extent = extent_of(@mark, @spots).grown(name_gap)
+  var spots = @candidates.map(candidate => candidate.spot)
+  extent = extent_of(@mark, spots).grown(name_gap)
   near = names.filter(name => name.overlaps(extent))
-  var spots = prefer(@spots, spot => not @covers(spot, writing))
+  spots = prefer(spots, spot => not @covers(spot, writing))
   spots = prefer(spots, spot => not @covers(spot, near))
   spots = prefer(spots, spot => not @covers_cross(spot))
   spots = prefer(spots, spot => @leads(spot, 0.0))
