@@ -1,15 +1,30 @@
 // These tests run the real main on a simulated machine.
 import tasks
 import server/scenarios { CommandResult, run_command }
+import ./drafts {
+  Draft, DraftPlate, backward_knee, box, circle, example, grazing_knee, in_squares, long_knee, mark,
+  near_hinge, pose, tight_knee,
+}
 import ./samples { knee_json }
 
 // Runs a test's commands on a machine whose only file is this request, as in.json.
-fn with_request(source: Str, scene: fn()) {
-  scenarios.run(main, autostart: false, files: [("in.json", source)], scene)
+fn with_request(draft: Draft, scene: fn()) {
+  scenarios.run(main, autostart: false, files: [("in.json", draft.source()[..])], scene)
 }
 
 fn refusal(exit_code: u8, message: Str) -> CommandResult {
   CommandResult { exit_code, stderr: "fourbar: {message}\n" }
+}
+
+// These run the command once. Its arguments call the request in.json.
+fn expect_printout(draft: Draft, arguments: Str, printout: Str) {
+  with_request(draft, () => {
+    expect run_command(arguments) == CommandResult { stdout: printout }
+  })
+}
+
+fn expect_refusal(draft: Draft, arguments: Str, exit_code: u8, message: Str) {
+  with_request(draft, () => { expect run_command(arguments) == refusal(exit_code, message) })
 }
 
 const knee_summary = """
@@ -36,79 +51,61 @@ const knee_summary = """
   """
 
 test "it prints the linkage that it chose" with scenarios {
-  with_request(knee_json, () => {
-    expect run_command("in.json --grid 8") == CommandResult { stdout: knee_summary }
+  scenarios.run(main, autostart: false, files: [("knee.json", knee_json)], () => {
+    expect run_command("knee.json --grid 8") == CommandResult { stdout: knee_summary }
   })
-}
-
-fn knee_allowing(degrees: Str) -> Text {
-  knee_json.replace(`"min_joint_angle": 20`, `"min_joint_angle": ` + degrees)
 }
 
 test "if no linkage works, it says why, and names an angle that would" with scenarios {
-  with_request(knee_allowing("29.5"), () => {
-    message = """
-      no linkage: 118 bars fit the regions, but of their pairs
-        5,920 put two holes of a link closer than 30 mm
-        841 would jam, pass through flat or have to be taken apart
-        142 would fold a joint flatter than 29.5°
-      The best of those stays 29.4° from flat. Try other regions, or a finer --grid.
-      """
+  message = """
+    no linkage: 118 bars fit the regions, but of their pairs
+      5,920 put two holes of a link closer than 30 mm
+      841 would jam, pass through flat or have to be taken apart
+      142 would fold a joint flatter than 29.5°
+    The best of those stays 29.4° from flat. Try other regions, or a finer --grid.
+    """
+  with_request(Draft { ..example(), min_joint_angle: 29.5 }, () => {
     expect run_command("in.json --grid 8") == refusal(1, message)
 
-    scenarios.write_file("in.json", knee_allowing("29.4"))
+    scenarios.write_file("in.json", Draft { ..example(), min_joint_angle: 29.4 }.source())
     expect run_command("in.json --grid 8") == CommandResult { stdout: knee_summary }
   })
 }
 
-// A request with these poses, each given as x, y and angle, and with a box of ±`reach` on each
-// plate.
-fn request_for(
-  poses: [(Int, Int, Int)],
-  reach: Int = 50,
-  limits: Str = `"min_joint_angle": 1`,
-) -> Text {
-  list = poses.map(((x, y, angle)) => "\{\"x\": {x}, \"y\": {y}, \"angle\": {angle}}").join(", ")
-  span = "[-{reach}, {reach}]"
-  plate = "\{\"regions\": [\{\"shape\": \"box\", \"x\": {span}, \"y\": {span}}]}"
-  "\{\"poses\": [{list}], \"thigh\": {plate}, \"shin\": {plate}, {limits}}"
-}
-
 test "poses of a plain hinge are pointed out" with scenarios {
-  with_request(request_for([(5, -20, 0), (-15, 0, -90), (5, 20, 180)]), () => {
-    expect run_command("in.json --grid 8")
-      == refusal(1, "no linkage: the poses all turn about (5.00, 0.00), so one pin there will do")
-  })
+  hinge =
+    in_squares([pose(5.0, -20.0, 0.0), pose(-15.0, 0.0, -90.0), pose(5.0, 20.0, 180.0)], 50.0, 1.0)
+  message = "no linkage: the poses all turn about (5.00, 0.00), so one pin there will do"
+  expect_refusal(hinge, "in.json --grid 8", 1, message)
 }
 
 test "one pin isn't advised where the regions allow none" with scenarios {
   // The shin's origin swings about the center, starting `below` it.
   (x, y, below, regions) = each(
-    (200, 0, 60, "the thigh's regions"),
-    (0, 15, 100, "the shin's regions"),
-    (200, 0, 100, "both plates' regions"),
+    (200.0, 0.0, 60.0, "the thigh's regions"),
+    (0.0, 15.0, 100.0, "the shin's regions"),
+    (200.0, 0.0, 100.0, "both plates' regions"),
   )
-  source = knee_json
-    .replace(`"x": 0, "y": -60`, "\"x\": {x}, \"y\": {y - below}")
-    .replace(`"x": -46, "y": -31.5, "angle": -50`, "\"x\": {x - below}, \"y\": {y}, \"angle\": -90")
-    .replace(`"x": -52, "y": 9.5, "angle": -100`, "\"x\": {x}, \"y\": {y + below}, \"angle\": -180")
-  with_request(source, () => {
-    message = "no linkage: the poses all turn about ({x}.00, {y}.00), so one pin there would do, "
-      + "but it's outside {regions}"
-    expect run_command("in.json") == refusal(1, message)
-  })
+  hinge = Draft {
+    ..example(),
+    poses: [pose(x, y - below, 0.0), pose(x - below, y, -90.0), pose(x, y + below, -180.0)],
+  }
+
+  message = "no linkage: the poses all turn about ({x}.00, {y}.00), so one pin there would do, "
+    + "but it's outside {regions}"
+  expect_refusal(hinge, "in.json", 1, message)
 }
 
 test "a plate that slides in a straight line has no bars" with scenarios {
-  with_request(request_for([(0, 0, 30), (10, 10, 30), (30, 30, 30)]), () => {
-    message = "no linkage: it needs 2 bars with both ends in the regions, and 0 fit. "
-      + "Try other regions, or a finer --grid."
-    expect run_command("in.json") == refusal(1, message)
-  })
+  slide =
+    in_squares([pose(0.0, 0.0, 30.0), pose(10.0, 10.0, 30.0), pose(30.0, 30.0, 30.0)], 50.0, 1.0)
+  message = "no linkage: it needs 2 bars with both ends in the regions, and 0 fit. "
+    + "Try other regions, or a finer --grid."
+  expect_refusal(slide, "in.json", 1, message)
 }
 
 test "a bad command line or request exits with 2" with scenarios {
-  with_request(knee_allowing("90"), () => {
+  with_request(Draft { ..example(), min_joint_angle: 90.0 }, () => {
     expect run_command("in.json")
       == refusal(2, `in.json: "min_joint_angle": must be at least 0.1 and below 90`)
     expect run_command("x") == refusal(2, `"x": no such file or folder`)
@@ -116,7 +113,7 @@ test "a bad command line or request exits with 2" with scenarios {
       == refusal(2, "--grid must be 2 to 1000 (see --help)")
     expect run_command("--help").stdout.starts_with("usage: fourbar")
 
-    scenarios.write_file("in.json", knee_allowing(`10, "max_overshoot": 0.09`))
+    scenarios.write_file("in.json", Draft { ..example(), max_overshoot: 0.09 }.source())
     expect run_command("in.json") == refusal(2, `in.json: "max_overshoot": must be from 0.1 to 360`)
   })
 }
@@ -139,7 +136,7 @@ test "a damaged request neither hangs nor crashes the search" (position: u16, ne
 const drawings = ["templates.svg", "poses.svg", "sweep.svg"]
 
 test "--out saves the drawings in a folder, which it makes" with scenarios {
-  with_request(knee_json, () => {
+  with_request(example(), () => {
     expect run_command("in.json --grid 8 --out a/b") == CommandResult { stdout: knee_summary }
     for name in drawings {
       expect scenarios.read_file("a/b/{name}") is some(file) and file.ends_with("</svg>\n")
@@ -148,45 +145,37 @@ test "--out saves the drawings in a folder, which it makes" with scenarios {
 }
 
 test "nothing is saved if there's no linkage" with scenarios {
-  with_request(knee_allowing("60"), () => {
+  with_request(Draft { ..example(), min_joint_angle: 60.0 }, () => {
     expect run_command("in.json --grid 8 --out a").exit_code == 1
     for name in drawings { expect scenarios.read_file("a/{name}") is none }
   })
 }
 
 test "a run that finds no linkage leaves the earlier drawings" with scenarios {
-  with_request(knee_json, () => {
+  with_request(example(), () => {
     expect run_command("in.json --grid 8 --out a").exit_code == 0
     earlier = drawings[..].map(name => scenarios.read_file("a/{name}") else panic("it was saved"))
-    scenarios.write_file("in.json", knee_allowing("60"))
+    scenarios.write_file("in.json", Draft { ..example(), min_joint_angle: 60.0 }.source())
     expect run_command("in.json --grid 8 --out a").exit_code == 1
     for i, name in drawings { expect scenarios.read_file("a/{name}") == earlier[i] }
   })
 }
 
 test "a folder that can't be made exits with 3" with scenarios {
-  with_request(knee_json, () => {
-    expect run_command("in.json --grid 8 --out in.json")
-      == refusal(3, `"in.json": it isn't a folder`)
-  })
+  expect_refusal(example(), "in.json --grid 8 --out in.json", 3, `"in.json": it isn't a folder`)
 }
 
-// The linkage that stays farthest from flat for these poses first turns the shin 9.1° backward.
-const backward_poses = [(0, -60, 0), (-32, -35, -7), (-37, -35, -31)]
-
 test "a hinge that would bend the knee backward is rejected" with scenarios {
-  with_request(request_for(backward_poses, 80, `"min_joint_angle": 10`), () => {
-    message = """
-      no linkage: 2,051 bars fit the regions, but of their pairs
-        1,172,996 put two holes of a link closer than 20 mm
-        922,417 would jam, pass through flat or have to be taken apart
-        1,177 would reach the poses out of order
-        73 would turn the shin too far past the poses (7.6° at best)
-        5,612 would fold a joint flatter than 10°
-      The best of those stays 9.9° from flat. Try other regions, or a finer --grid.
-      """
-    expect run_command("in.json") == refusal(1, message)
-  })
+  message = """
+    no linkage: 2,051 bars fit the regions, but of their pairs
+      1,172,996 put two holes of a link closer than 20 mm
+      922,417 would jam, pass through flat or have to be taken apart
+      1,177 would reach the poses out of order
+      73 would turn the shin too far past the poses (7.6° at best)
+      5,612 would fold a joint flatter than 10°
+    The best of those stays 9.9° from flat. Try other regions, or a finer --grid.
+    """
+  expect_refusal(backward_knee(), "in.json", 1, message)
 }
 
 test "a rerun at the least overshoot finds a linkage, and says how far it turns" with scenarios {
@@ -213,10 +202,7 @@ test "a rerun at the least overshoot finds a linkage, and says how far it turns"
       on pin B in layer 3, 47.53 mm clear
 
     """
-  source = request_for(backward_poses, 80, `"min_joint_angle": 10, "max_overshoot": 7.6`)
-  with_request(source, () => {
-    expect run_command("in.json") == CommandResult { stdout: summary }
-  })
+  expect_printout(Draft { ..backward_knee(), max_overshoot: 7.6 }, "in.json", summary)
 }
 
 test "if any overshoot is allowed, the flattest joint alone decides" with scenarios {
@@ -243,10 +229,7 @@ test "if any overshoot is allowed, the flattest joint alone decides" with scenar
       on pin B in layer 3, 31.72 mm clear
 
     """
-  source = request_for(backward_poses, 80, `"min_joint_angle": 10, "max_overshoot": 360`)
-  with_request(source, () => {
-    expect run_command("in.json") == CommandResult { stdout: summary }
-  })
+  expect_printout(Draft { ..backward_knee(), max_overshoot: 360.0 }, "in.json", summary)
 }
 
 test "the best linkage within the default overshoot is chosen" with scenarios {
@@ -273,10 +256,12 @@ test "the best linkage within the default overshoot is chosen" with scenarios {
       on pin A in layer 3, 11.71 mm clear
 
     """
-  source = request_for([(0, -60, 0), (-25, -33, -6), (-50, -41, -33)], 80, `"min_joint_angle": 5`)
-  with_request(source, () => {
-    expect run_command("in.json --grid 12") == CommandResult { stdout: summary }
-  })
+  draft = in_squares(
+    [pose(0.0, -60.0, 0.0), pose(-25.0, -33.0, -6.0), pose(-50.0, -41.0, -33.0)],
+    80.0,
+    5.0,
+  )
+  expect_printout(draft, "in.json --grid 12", summary)
 }
 
 test "the second pose's angle may be the greatest, across 360°" with scenarios {
@@ -303,10 +288,12 @@ test "the second pose's angle may be the greatest, across 360°" with scenarios 
       on pin C in layer 3, 44.03 mm clear
 
     """
-  source = request_for([(0, -60, 360), (-30, -50, 3), (-39, -26, 331)], 80, `"min_joint_angle": 5`)
-  with_request(source, () => {
-    expect run_command("in.json --grid 12") == CommandResult { stdout: summary }
-  })
+  draft = in_squares(
+    [pose(0.0, -60.0, 360.0), pose(-30.0, -50.0, 3.0), pose(-39.0, -26.0, 331.0)],
+    80.0,
+    5.0,
+  )
+  expect_printout(draft, "in.json --grid 12", summary)
 }
 
 // The example's printout at the default grid.
@@ -334,38 +321,28 @@ const fine_knee_summary = """
   """
 
 test "the example keeps within the poses' angles, so no overshoot is mentioned" with scenarios {
-  with_request(knee_json, () => {
-    expect run_command("in.json") == CommandResult { stdout: fine_knee_summary }
-  })
+  expect_printout(example(), "in.json", fine_knee_summary)
 }
 
 test "if the pivots may only sit in slots, it says to widen them, and that works" with scenarios {
-  slots = knee_json
-    .replace(
-      `{"shape": "circle", "center": [0, 15], "radius": 40}`,
-      `{"shape": "box", "x": [-40, 0], "y": [12, 12]}, {"shape": "box", "x": [-20, 20], "y": [30, 30]}`,
-    )
-    .replace(
-      `{"shape": "box", "x": [-40, 40], "y": [10, 70]}`,
-      `{"shape": "box", "x": [34, 34], "y": [50, 80]}, {"shape": "box", "x": [30, 30], "y": [20, 50]}`,
-    )
-    .replace(`"min_hole_distance": 30`, `"min_hole_distance": 20`)
-  with_request(slots, () => {
+  var draft = Draft { ..example(), min_hole_distance: 20.0 }
+  draft.thigh.regions = [box([-40.0, 0.0], [12.0, 12.0]), box([-20.0, 20.0], [30.0, 30.0])]
+  draft.shin.regions = [box([34.0, 34.0], [50.0, 80.0]), box([30.0, 30.0], [20.0, 50.0])]
+  var widened = copy draft
+  widened.thigh.regions = [box([-40.0, 0.0], [11.0, 13.0]), box([-20.0, 20.0], [29.0, 31.0])]
+  with_request(draft, () => {
     message = "no linkage: it needs 2 bars with both ends in the regions, and 0 fit. "
       + "Every region is a line or a point, so the search may miss a linkage. "
       + "Widen one plate's regions."
     expect run_command("in.json") == refusal(1, message)
 
-    widened = slots.replace("[12, 12]", "[11, 13]").replace(`"y": [30, 30]`, `"y": [29, 31]`)
-    scenarios.write_file("in.json", widened)
+    scenarios.write_file("in.json", widened.source())
     expect run_command("in.json").exit_code == 0
   })
 }
 
 test "pairs that only overshoot are reported even if one pin would nearly do" with scenarios {
-  source = request_for([(0, -60, 0), (-11, -46, -12), (1, 2, 3)], 80, `"min_joint_angle": 10`)
-    .replace(`"x": 1, "y": 2, "angle": 3`, `"x": -11, "y": -46.001, "angle": -12.002`)
-  with_request(source, () => {
+  with_request(near_hinge(), () => {
     run = run_command("in.json --grid 12")
     expect run.exit_code == 1 and run.stderr.contains("would turn the shin too far past the poses")
   })
@@ -373,33 +350,27 @@ test "pairs that only overshoot are reported even if one pin would nearly do" wi
 
 test "pairs that run into a spacer leave the overshoot line, whose angle still works"
     with scenarios {
-  limits = `"min_joint_angle": 10, "layers": ["bar", "thigh", "shin", "bar"]`
-  with_request(request_for(backward_poses, 80, limits), () => {
-    message = """
-      no linkage: 2,051 bars fit the regions, but of their pairs
-        1,172,996 put two holes of a link closer than 20 mm
-        922,417 would jam, pass through flat or have to be taken apart
-        1,177 would reach the poses out of order
-        52 would run into a spacer
-        21 would turn the shin too far past the poses (9.0° at best)
-        5,612 would fold a joint flatter than 10°
-      The best of those stays 9.9° from flat. Try other regions, or a finer --grid.
-      """
+  message = """
+    no linkage: 2,051 bars fit the regions, but of their pairs
+      1,172,996 put two holes of a link closer than 20 mm
+      922,417 would jam, pass through flat or have to be taken apart
+      1,177 would reach the poses out of order
+      52 would run into a spacer
+      21 would turn the shin too far past the poses (9.0° at best)
+      5,612 would fold a joint flatter than 10°
+    The best of those stays 9.9° from flat. Try other regions, or a finer --grid.
+    """
+  draft = Draft { ..backward_knee(), layers: ["bar", "thigh", "shin", "bar"] }
+  with_request(draft, () => {
     expect run_command("in.json") == refusal(1, message)
 
-    scenarios.write_file(
-      "in.json",
-      request_for(backward_poses, 80, limits + `, "max_overshoot": 9`),
-    )
+    scenarios.write_file("in.json", Draft { ..draft, max_overshoot: 9.0 }.source())
     expect run_command("in.json").exit_code == 0
   })
 }
 
 test "pairs that run into a spacer are reported even if one pin would nearly do" with scenarios {
-  limits = `"min_joint_angle": 10, "link_width": 400`
-  source = request_for([(0, -60, 0), (-11, -46, -12), (1, 2, 3)], 80, limits)
-    .replace(`"x": 1, "y": 2, "angle": 3`, `"x": -11, "y": -46.001, "angle": -12.002`)
-  with_request(source, () => {
+  with_request(Draft { ..near_hinge(), link_width: 400.0 }, () => {
     run = run_command("in.json --grid 12")
     expect run.exit_code == 1 and run.stderr.contains("would run into a spacer\n")
     expect not run.stderr.contains("too far past the poses")
@@ -407,28 +378,17 @@ test "pairs that run into a spacer are reported even if one pin would nearly do"
 }
 
 test "a bad spacer_diameter or layers exits with 2" with scenarios {
-  (field, message) = each(
+  (draft, message) = each(
     (
-      `"spacer_diameter": 4`,
+      Draft { ..example(), spacer_diameter: 4.0 },
       "spacer_diameter must be more than hole_diameter, and at most link_width",
     ),
     (
-      `"layers": ["thigh", "bar", "bar", "bar"]`,
+      Draft { ..example(), layers: ["thigh", "bar", "bar", "bar"] },
       `"layers": must have thigh and shin once each, and bar twice`,
     ),
   )
-  with_request(knee_allowing("20, {field}"), () => {
-    expect run_command("in.json") == refusal(2, "in.json: {message}")
-  })
-}
-
-// A knee whose best linkage can't be stacked with the usual spacers. `fields` are added to it.
-fn tight_knee(fields: Str) -> Text {
-  poses = `{"x": 0, "y": 0, "angle": 0}, {"x": -14, "y": 0, "angle": -70}, `
-    + `{"x": -21, "y": -1, "angle": -120}`
-  thigh = `{"regions": [{"shape": "box", "x": [-30, 50], "y": [-15, 45]}], "covers": [[0, 120]]}`
-  shin = `{"regions": [{"shape": "box", "x": [-30, 30], "y": [-68, 12]}], "covers": [[0, -120]]}`
-  "\{\"poses\": [{poses}], \"thigh\": {thigh}, \"shin\": {shin}, \"min_joint_angle\": 10{fields}}"
+  expect_refusal(draft, "in.json", 2, "in.json: {message}")
 }
 
 test "a flatter linkage is chosen if the best one can't be stacked" with scenarios {
@@ -454,10 +414,7 @@ test "a flatter linkage is chosen if the best one can't be stacked" with scenari
       on pin D in layer 3, 14.73 mm clear
 
     """
-  source = tight_knee("")
-  with_request(source, () => {
-    expect run_command("in.json") == CommandResult { stdout: summary }
-  })
+  expect_printout(tight_knee(), "in.json", summary)
 }
 
 test "smaller spacers let a better linkage be stacked" with scenarios {
@@ -483,10 +440,7 @@ test "smaller spacers let a better linkage be stacked" with scenarios {
       on pin D in layer 3, 14.28 mm clear
 
     """
-  source = tight_knee(`, "spacer_diameter": 5`)
-  with_request(source, () => {
-    expect run_command("in.json") == CommandResult { stdout: summary }
-  })
+  expect_printout(Draft { ..tight_knee(), spacer_diameter: 5.0 }, "in.json", summary)
 }
 
 test "the links are stacked in the order that's asked for, though it takes four spacers"
@@ -515,10 +469,8 @@ test "the links are stacked in the order that's asked for, though it takes four 
       on pin D in layer 3, 6.26 mm clear
 
     """
-  source = knee_allowing(`20, "layers": ["thigh", "shin", "bar", "bar"]`)
-  with_request(source, () => {
-    expect run_command("in.json") == CommandResult { stdout: summary }
-  })
+  draft = Draft { ..example(), layers: ["thigh", "shin", "bar", "bar"] }
+  expect_printout(draft, "in.json", summary)
 }
 
 test "the spacers follow the link's width and the hole, and either bar may go first"
@@ -545,11 +497,14 @@ test "the spacers follow the link's width and the hole, and either bar may go fi
       on pin D in layer 3, 1.56 mm clear
 
     """
-  source =
-    tight_knee(`, "link_width": 12, "hole_diameter": 3, "layers": ["shin", "bar", "bar", "thigh"]`)
-  with_request(source, () => {
-    expect run_command("in.json --grid 20") == CommandResult { stdout: summary }
-  })
+  draft = Draft {
+    ..tight_knee(),
+    link_width: 12.0,
+    hole_diameter: 3.0,
+    layers: ["shin", "bar", "bar", "thigh"],
+  }
+
+  expect_printout(draft, "in.json --grid 20", summary)
 }
 
 test "two spacers in one layer have to clear each other" with scenarios {
@@ -577,46 +532,35 @@ test "two spacers in one layer have to clear each other" with scenarios {
       on pin B in layer 3, 1.30 mm clear
 
     """
-  source = knee_json.replace(
-    `"min_hole_distance": 30`,
-    `"min_hole_distance": 8, "link_width": 10, "spacer_diameter": 10, `
-      + `"layers": ["thigh", "shin", "bar", "bar"]`,
-  )
-  with_request(source, () => {
-    expect run_command("in.json --grid 12") == CommandResult { stdout: summary }
-  })
-}
+  draft = Draft {
+    ..example(),
+    min_hole_distance: 8.0,
+    link_width: 10.0,
+    spacer_diameter: 10.0,
+    layers: ["thigh", "shin", "bar", "bar"],
+  }
 
-// Returns a request with these lists of marks added to its plates.
-fn with_marks(source: Str, thigh: Str = "[]", shin: Str = "[]") -> Text {
-  source
-    .replace(`"thigh": {`, `"thigh": {"marks": ` + thigh + ",")
-    .replace(`"shin": {`, `"shin": {"marks": ` + shin + ",")
+  expect_printout(draft, "in.json --grid 12", summary)
 }
 
 test "a mark with a bad name exits with 2" with scenarios {
-  (source, place) = each(
-    (with_marks(knee_json, thigh: `[{"name": "sensors", "at": [0, 100]}]`), "thigh.marks[0]"),
-    (with_marks(knee_json, shin: `[{"name": "", "at": [0, -40]}]`), "shin.marks[0]"),
+  (draft, place) = each(
+    (example().with_marks(thigh: [mark("sensors", 0.0, 100.0)]), "thigh.marks[0]"),
+    (example().with_marks(shin: [mark("", 0.0, -40.0)]), "shin.marks[0]"),
     (
-      with_marks(
-        knee_json,
-        shin: `[{"name": "P", "at": [0, -40]}, {"name": "top 1", "at": [0, -30]}]`,
-      ),
+      example().with_marks(shin: [mark("P", 0.0, -40.0), mark("top 1", 0.0, -30.0)]),
       "shin.marks[1]",
     ),
   )
-  with_request(source, () => {
-    expect run_command("in.json")
-      == refusal(2, "in.json: \"{place}.name\": must be 1 to 6 ASCII letters or digits")
-  })
+  message = "in.json: \"{place}.name\": must be 1 to 6 ASCII letters or digits"
+  expect_refusal(draft, "in.json", 2, message)
 }
 
 fn saved(path: Str) -> Text { scenarios.read_file(path) else panic("it was saved") }
 
 test "empty lists of marks are the same as none" with scenarios {
-  with_request(knee_json, () => {
-    scenarios.write_file("empty.json", with_marks(knee_json))
+  with_request(example(), () => {
+    scenarios.write_file("empty.json", example().with_marks().source())
     expect run_command("in.json --grid 8 --out a") == CommandResult { stdout: knee_summary }
     expect run_command("empty.json --grid 8 --out b") == CommandResult { stdout: knee_summary }
     for name in drawings { expect saved("a/{name}") == saved("b/{name}") }
@@ -624,16 +568,13 @@ test "empty lists of marks are the same as none" with scenarios {
 }
 
 test "marks change the stacking, the poses and the sweep just as covers do" with scenarios {
-  covered = knee_json
-    .replace("[12, 110]", "[12, 110], [40, 20]")
-    .replace("[10, -50]", "[10, -50], [-30, 20]")
-  marked = with_marks(
-    knee_json,
-    thigh: `[{"name": "IMU", "at": [40, 20]}]`,
-    shin: `[{"name": "sensor", "at": [-30, 20]}]`,
-  )
+  var covered = example()
+  covered.thigh.covers = [[-12.0, 110.0], [12.0, 110.0], [40.0, 20.0]]
+  covered.shin.covers = [[-10.0, -50.0], [10.0, -50.0], [-30.0, 20.0]]
+  marked =
+    example().with_marks(thigh: [mark("IMU", 40.0, 20.0)], shin: [mark("sensor", -30.0, 20.0)])
   with_request(covered, () => {
-    scenarios.write_file("marked.json", marked)
+    scenarios.write_file("marked.json", marked.source())
     printout = run_command("in.json --grid 8 --out a").stdout
     expect printout.contains("Spacers") and printout != knee_summary
     expect run_command("marked.json --grid 8 --out b").stdout.starts_with(printout)
@@ -648,14 +589,8 @@ test "the printout ends with each mark's distances from its plate's holes" with 
       P on the shin, 115.30 mm from B and 85.95 mm from C
 
     """
-  source = with_marks(
-    knee_json,
-    thigh: `[{"name": "strap", "at": [0, 100]}]`,
-    shin: `[{"name": "P", "at": [-5, -40]}]`,
-  )
-  with_request(source, () => {
-    expect run_command("in.json") == CommandResult { stdout: fine_knee_summary + marks }
-  })
+  draft = example().with_marks(thigh: [mark("strap", 0.0, 100.0)], shin: [mark("P", -5.0, -40.0)])
+  expect_printout(draft, "in.json", fine_knee_summary + marks)
 }
 
 // How the example's printout begins at --grid 20.
@@ -686,10 +621,7 @@ test "an empty list of marks prints no heading" with scenarios {
       on pin D in layer 3, 23.98 mm clear
 
     """
-  with_request(with_marks(knee_json), () => {
-    expect run_command("in.json --grid 20")
-      == CommandResult { stdout: medium_knee_linkage + ending }
-  })
+  expect_printout(example().with_marks(), "in.json --grid 20", medium_knee_linkage + ending)
 }
 
 test "marks keep their order, may share a name, and can stand in for covers" with scenarios {
@@ -710,16 +642,15 @@ test "marks keep their order, may share a name, and can stand in for covers" wit
       0 on the shin, 77.13 mm from B and 46.40 mm from C
 
     """
-  source = with_marks(
-    knee_json.replace("[-12, 110], [12, 110]", "").replace("[-10, -50], [10, -50]", ""),
-    thigh: `[{"name": "top2", "at": [12, 110]}, {"name": "top1", "at": [-12, 110]}]`,
-    shin: `[{"name": "cuff", "at": [-10, -50]}, {"name": "cuff", "at": [10, -50]}, `
-      + `{"name": "0", "at": [0, 0]}]`,
-  )
-  with_request(source, () => {
-    expect run_command("in.json --grid 20 --out knee")
-      == CommandResult { stdout: medium_knee_linkage + ending }
-  })
+  var draft = example()
+    .with_marks(thigh: [mark("top2", 12.0, 110.0), mark("top1", -12.0, 110.0)], shin: [
+      mark("cuff", -10.0, -50.0),
+      mark("cuff", 10.0, -50.0),
+      mark("0", 0.0, 0.0),
+    ])
+  draft.thigh.covers = []
+  draft.shin.covers = []
+  expect_printout(draft, "in.json --grid 20 --out knee", medium_knee_linkage + ending)
 }
 
 test "a mark that widens a plate narrows a spacer's gap" with scenarios {
@@ -737,11 +668,8 @@ test "a mark that widens a plate narrows a spacer's gap" with scenarios {
       E on the shin, 94.27 mm from B and 61.93 mm from C
 
     """
-  marks = `[{"name": "sensor", "at": [-30, 20]}, {"name": "E", "at": [5, -20.5]}]`
-  with_request(with_marks(knee_json, shin: marks), () => {
-    expect run_command("in.json --grid 20")
-      == CommandResult { stdout: medium_knee_linkage + ending }
-  })
+  draft = example().with_marks(shin: [mark("sensor", -30.0, 20.0), mark("E", 5.0, -20.5)])
+  expect_printout(draft, "in.json --grid 20", medium_knee_linkage + ending)
 }
 
 test "a mark that's in a spacer's way changes the order of the layers" with scenarios {
@@ -758,19 +686,8 @@ test "a mark that's in a spacer's way changes the order of the layers" with scen
       IMU on the thigh, 64.63 mm from A and 38.56 mm from D
 
     """
-  with_request(with_marks(knee_json, thigh: `[{"name": "IMU", "at": [40, 20]}]`), () => {
-    expect run_command("in.json --grid 20")
-      == CommandResult { stdout: medium_knee_linkage + ending }
-  })
-}
-
-// Bar AB is long and hardly turns, so the shin moves far between two checked steps.
-fn long_knee(fields: Str) -> Text {
-  poses = `{"x": 0, "y": 0, "angle": 0}, {"x": -1.2, "y": -3.1, "angle": -30}, `
-    + `{"x": 3, "y": 0.2, "angle": -60}`
-  thigh = `{"regions": [{"shape": "box", "x": [-250, 250], "y": [-250, 250]}]}`
-  shin = `{"regions": [{"shape": "box", "x": [-30, 30], "y": [-30, 30]}], "covers": [[0, -300]]}`
-  "\{\"poses\": [{poses}], \"thigh\": {thigh}, \"shin\": {shin}, \"min_joint_angle\": 5{fields}}"
+  draft = example().with_marks(thigh: [mark("IMU", 40.0, 20.0)])
+  expect_printout(draft, "in.json --grid 20", medium_knee_linkage + ending)
 }
 
 test "an order isn't chosen if the shin plate hits a pin between two steps" with scenarios {
@@ -796,9 +713,7 @@ test "an order isn't chosen if the shin plate hits a pin between two steps" with
       on pin B in layer 3, 5.47 mm clear
 
     """
-  with_request(long_knee(""), () => {
-    expect run_command("in.json") == CommandResult { stdout: summary }
-  })
+  expect_printout(long_knee(), "in.json", summary)
 }
 
 test "a linkage isn't chosen if the given layers hit a pin between two steps" with scenarios {
@@ -824,24 +739,12 @@ test "a linkage isn't chosen if the given layers hit a pin between two steps" wi
       on pin A in layer 3, 0.16 mm clear
 
     """
-  with_request(long_knee(`, "layers": ["thigh", "bar", "shin", "bar"]`), () => {
-    expect run_command("in.json") == CommandResult { stdout: summary }
-  })
-}
-
-// This has one linkage. Pin C comes nearest to the thigh plate between two checked steps.
-fn grazing_knee(link_width: F64) -> Text {
-  poses = `{"x": 0, "y": 0, "angle": 0}, {"x": -5.6, "y": 0.8, "angle": 16.8}, `
-    + `{"x": -15.6, "y": 6.5, "angle": 40.7}`
-  thigh = `{"regions": [{"shape": "box", "x": [-300, 300], "y": [-300, 300]}]}`
-  shin = `{"regions": [{"shape": "box", "x": [-31, -31], "y": [-6, -6]}, `
-    + `{"shape": "box", "x": [29, 29], "y": [-8, -8]}]}`
-  limits = `"min_joint_angle": 0.1, "layers": ["bar", "thigh", "shin", "bar"], "link_width": `
-  "\{\"poses\": [{poses}], \"thigh\": {thigh}, \"shin\": {shin}, {limits}{link_width}}"
+  draft = Draft { ..long_knee(), layers: ["thigh", "bar", "shin", "bar"] }
+  expect_printout(draft, "in.json", summary)
 }
 
 test "a spacer that only rubs between two steps is counted" with scenarios {
-  with_request(grazing_knee(27.4), () => {
+  with_request(Draft { ..grazing_knee(), link_width: 27.4 }, () => {
     run = run_command("in.json")
     expect run.exit_code == 1 and run.stdout == ""
     expect run.stderr.contains("  1 would run into a spacer\n")
@@ -871,9 +774,7 @@ test "the gap that's printed is the least of the whole motion" with scenarios {
       on pin A in layer 3, 109.38 mm clear
 
     """
-  with_request(grazing_knee(26.0), () => {
-    expect run_command("in.json") == CommandResult { stdout: summary }
-  })
+  expect_printout(Draft { ..grazing_knee(), link_width: 26.0 }, "in.json", summary)
 }
 
 test "a grid point that's exactly on a circle's edge is tried" with scenarios {
@@ -899,8 +800,7 @@ test "a grid point that's exactly on a circle's edge is tried" with scenarios {
       on pin D in layer 3, 28.85 mm clear
 
     """
-  source = knee_json.replace(`"center": [0, 15], "radius": 40`, `"center": [3, 30], "radius": 31`)
-  with_request(source, () => {
-    expect run_command("in.json --grid 10") == CommandResult { stdout: summary }
-  })
+  var draft = example()
+  draft.thigh.regions = [circle([3.0, 30.0], 31.0)]
+  expect_printout(draft, "in.json --grid 10", summary)
 }
