@@ -30,7 +30,7 @@ Draft is Json
 
 pub fn Draft.source(self) -> Text { json.encode(self) }
 
-pub fn Draft.with_marks(self, thigh: List<DraftMark> = [], shin: List<DraftMark> = []) -> Draft {
+pub fn Draft.with_marks(self, thigh: [DraftMark] = [], shin: [DraftMark] = []) -> Draft {
   Draft {
     ..self,
     thigh: DraftPlate { ..@thigh, marks: thigh },
@@ -54,7 +54,7 @@ pub fn square(reach: F64) -> DraftPlate {
 }
 
 // A request for these poses, with such a square on both plates.
-pub fn in_squares(take poses: List<ShinPose>, reach: F64, min_joint_angle: F64) -> Draft {
+pub fn in_squares(poses: [ShinPose], reach: F64, min_joint_angle: F64) -> Draft {
   Draft { poses, thigh: square(reach), shin: square(reach), min_joint_angle }
 }
 
@@ -63,11 +63,8 @@ pub fn example() -> Draft { json.decode_strict<Draft>(knee_json) }
 
 // The linkage that stays farthest from flat for these poses first turns the shin 9.1° backward.
 pub fn backward_knee() -> Draft {
-  in_squares(
-    [pose(0.0, -60.0, 0.0), pose(-32.0, -35.0, -7.0), pose(-37.0, -35.0, -31.0)],
-    80.0,
-    10.0,
-  )
+  poses = [pose(0.0, -60.0, 0.0), pose(-32.0, -35.0, -7.0), pose(-37.0, -35.0, -31.0)]
+  in_squares(poses, reach: 80.0, min_joint_angle: 10.0)
 }
 
 // The last two poses are nearly the same, so all three nearly turn about one point.
@@ -77,7 +74,7 @@ pub fn near_hinge() -> Draft {
     pose(-11.0, -46.0, -12.0),
     pose(-11.0, -46.001, -12.002),
   ]
-  in_squares(poses, 80.0, 10.0)
+  in_squares(poses, reach: 80.0, min_joint_angle: 10.0)
 }
 
 // A knee whose best linkage can't be stacked with the usual spacers.
