@@ -2,8 +2,8 @@
 // codes. Those in command/ run it the same way, with a file for each topic.
 import tasks
 import server/scenarios { CommandResult, run_command }
-import ./drafts { Draft, example }
 import ./command/printouts { example_at_8 }
+import ./drafts { Draft, example, pose }
 import ./samples { knee_json }
 
 // Runs a test's commands on a machine whose only file is this request, as in.json.
@@ -48,6 +48,12 @@ test "a bad command line or request exits with 2" with scenarios {
     scenarios.write_file("in.json", Draft { ..example(), max_overshoot: 0.09 }.source())
     expect run_command("in.json") == refusal(2, `in.json: "max_overshoot": must be from 0.1 to 360`)
   })
+}
+
+test "two poses that are a whole turn apart exit with 2" with scenarios {
+  poses = [pose(0.0, -60.0, 0.1), pose(-46.0, -31.5, -50.0), pose(0.0, -60.0, 360.1)]
+  message = `in.json: "poses": must be three different poses`
+  expect_refusal(Draft { ..example(), poses }, "in.json", 2, message)
 }
 
 test "a damaged request neither hangs nor crashes the search" (position: u16, new_byte: u8?) {

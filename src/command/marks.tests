@@ -104,3 +104,39 @@ test "a mark that's in a spacer's way changes the order of the layers" with scen
   draft = example().with_marks(thigh: [mark("IMU", 40.0, 20.0)])
   expect_printout(draft, "in.json --grid 20", printout)
 }
+
+test "a mark can't have a pivot's letter for its name" with scenarios {
+  message = `in.json: "shin.marks[0].name": can't be A, B, C or D, which are the pivots' letters`
+  expect_refusal(example().with_marks(shin: [mark("D", 0.0, -10.0)]), "in.json", 2, message)
+}
+
+test "names that are only like a pivot's letter are printed and drawn" with scenarios {
+  printout = """
+    Hole distances
+      Thigh plate AD    30.14 mm
+      Bar AB            56.97 mm
+      Shin plate BC     32.47 mm
+      Bar DC            59.39 mm
+    Pivots
+      A  on the thigh at (-23.64, 9.64)      at least 37.9° from flat
+      B  on the shin at (33.33, 70.00)       at least 38.0° from flat
+      C  on the shin at (30.91, 37.62)       at least 35.6° from flat
+      D  on the thigh at (0.00, 28.33)       at least 31.6° from flat
+    It reaches the three poses in order. Over 55 checked steps, its flattest joint is 31.6° from flat.
+    {layers("AB AD BC DC")}
+    Spacers, 10.00 mm across
+      on pin B in layer 2, 18.44 mm clear
+      on pin D in layer 3, 25.04 mm clear
+    Marks
+      a on the thigh, 64.83 mm from A and 41.67 mm from D
+      AB on the thigh, 71.39 mm from A and 48.67 mm from D
+      A1 on the shin, 86.67 mm from B and 56.77 mm from C
+
+    """
+  thigh = [mark("a", 0.0, 70.0), mark("AB", 0.0, 77.0)]
+  with_request(example().with_marks(thigh, shin: [mark("A1", 0.0, -10.0)]), () => {
+    expect run_command("in.json --grid 12 --out knee") == CommandResult { stdout: printout }
+    for name in drawings { expect saved("knee/{name}").ends_with("</svg>\n") }
+    for name in ["a", "AB", "A1"] { expect saved("knee/templates.svg").count(">{name}<") == 1 }
+  })
+}

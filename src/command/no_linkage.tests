@@ -35,6 +35,12 @@ test "poses of a plain hinge are pointed out" with scenarios {
   expect_refusal(hinge, "in.json --grid 8", 1, message)
 }
 
+test "one pin is advised where both plates' regions allow it" with scenarios {
+  poses = [pose(0.0, -15.0, 0.0), pose(-40.0, 25.0, -90.0), pose(0.0, 65.0, -180.0)]
+  message = "no linkage: the poses all turn about (0.00, 25.00), so one pin there will do"
+  expect_refusal(Draft { ..example(), poses }, "in.json", 1, message)
+}
+
 test "one pin isn't advised where the regions allow none" with scenarios {
   // The shin's origin swings about the center, starting `below` it.
   (x, y, below, regions) = each(

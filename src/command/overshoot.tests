@@ -1,6 +1,6 @@
 // How the command treats linkages that turn the shin past the poses.
 import server/scenarios { run_command }
-import ../drafts { Draft, backward_knee, example, in_squares, pose }
+import ../drafts { Draft, DraftPlate, backward_knee, box, example, in_squares, pose, square }
 import ../main { expect_printout, expect_refusal, refusal, with_request }
 import ./printouts { example_at_40, layers }
 
@@ -137,4 +137,37 @@ test "if any overshoot is allowed, the flattest joint alone decides" with scenar
 
     """
   expect_printout(Draft { ..backward_knee(), max_overshoot: 360.0 }, "in.json", printout)
+}
+
+test "turning the long way round to a pose isn't overshoot" with scenarios {
+  printout = """
+    Hole distances
+      Thigh plate AD    63.00 mm
+      Bar AB            91.65 mm
+      Shin plate BC     59.23 mm
+      Bar DC           100.20 mm
+    Pivots
+      A  on the thigh at (-52.92, 36.98)     at least 23.3° from flat
+      B  on the shin at (-14.00, -46.00)     at least 22.2° from flat
+      C  on the shin at (44.00, -58.00)      at least 6.9° from flat
+      D  on the thigh at (-50.95, -25.99)    at least 15.8° from flat
+    It reaches the three poses in order. Over 88 checked steps, its flattest joint is 6.9° from flat.
+    {layers("AD DC AB BC")}
+    Spacers, 9.25 mm across
+      on pin A in layer 2, 4.56 mm clear
+      on pin C in layer 3, 9.84 mm clear
+
+    """
+  draft = Draft {
+    poses: [pose(0.0, 0.0, 0.0), pose(-15.3, -14.2, 123.6), pose(27.2, 22.2, -169.5)],
+    thigh: square(300.0),
+    shin: DraftPlate {
+      regions: [box([-14.0, -14.0], [-46.0, -46.0]), box([44.0, 44.0], [-58.0, -58.0])],
+    },
+    min_joint_angle: 2.0,
+    spacer_diameter: 9.25,
+    layers: ["thigh", "bar", "bar", "shin"],
+  }
+
+  expect_printout(draft, "in.json --grid 2", printout)
 }
