@@ -1,12 +1,8 @@
 import ./geometry { point }
 import ./samples { Dimensions, parallelogram }
 
-fn step_by(sizes: Dimensions, degrees: [F64; 3], allowed_angle: F64) -> Motion {
-  step_through(sizes.linkage(), sizes.poses(degrees) else panic("can't close"), allowed_angle)
-}
-
 test "a parallelogram swings either way, a degree at a time" {
-  motion = step_by(parallelogram, each([50.0, 80.5, 140.0], [140.0, 80.5, 50.0]), 30.0)
+  motion = parallelogram.stepped(each([50.0, 80.5, 140.0], [140.0, 80.5, 50.0]), 30.0)
   expect motion.steps.size == 92
   expect motion.steps[motion.second_pose_step].joint_angle(:a).is_near(80.5, 1e-9)
   expect motion.flattest_angle().is_near(40.0, 1e-9)
@@ -14,13 +10,13 @@ test "a parallelogram swings either way, a degree at a time" {
 
 test "a joint that's a little flatter than allowed rejects the linkage" {
   degrees = each([40.0, 90.0, 120.0], [60.0, 90.0, 140.0])
-  _ = step_by(parallelogram, degrees, 39.99)
-  expect step_by(parallelogram, degrees, 40.01) fails :too_flat(_)
+  _ = parallelogram.stepped(degrees, 39.99)
+  expect parallelogram.stepped(degrees, 40.01) fails :too_flat(_)
 }
 
 test "poses that come in the wrong order are rejected" {
   degrees = each([50.0, 140.0, 80.0], [80.0, 50.0, 140.0], [50.0, 50.0, 140.0], [50.0, 80.0, 50.0])
-  expect step_by(parallelogram, degrees, 1.0) fails :out_of_order
+  expect parallelogram.stepped(degrees, 1.0) fails :out_of_order
 }
 
 test "a pose that needs the linkage to be taken apart is rejected" {
@@ -35,12 +31,12 @@ test "a linkage that locks between two poses is rejected" {
   // The shin plate and bar DC can't fold up small enough for B to pass near D.
   sizes = Dimensions { thigh: 40.0, first_bar: 30.0, shin: 50.0, other_bar: 25.0 }
   expect sizes.pose(0.0) is none
-  expect step_by(sizes, [80.0, 60.0, -60.0], 1.0) fails :jams
+  expect sizes.stepped([80.0, 60.0, -60.0], 1.0) fails :jams
 }
 
 test "a joint that passes through flat between two steps is caught" {
   sizes = Dimensions { thigh: 60.0, first_bar: 20.0, shin: 50.0, other_bar: 50.0 }
-  expect step_by(sizes, [20.5, 10.5, -10.5], 0.001) fails :jams
+  expect sizes.stepped([20.5, 10.5, -10.5], 0.001) fails :jams
 }
 
 test "a pose that would stretch a link is rejected" {
@@ -84,7 +80,7 @@ test "steps that jump, stand still or turn back aren't steady" {
 
 test "poses that are a whole number of degrees apart are accepted, however it rounds" {
   from = F64(each(20..80))
-  motion = step_by(parallelogram, [from, from + 30.0, from + 70.0], 10.0)
+  motion = parallelogram.stepped([from, from + 30.0, from + 70.0], 10.0)
   expect motion.steps.size == 73
 }
 
@@ -162,16 +158,16 @@ test "just the linkages that a finer model passes are accepted, and their links 
 }
 
 test "a shin that only slides has no overshoot" {
-  expect step_by(parallelogram, [50.0, 80.5, 140.0], 30.0).overshoot() < 1e-9
+  expect parallelogram.stepped([50.0, 80.5, 140.0], 30.0).overshoot() < 1e-9
 }
 
 test "overshoot is measured from all three poses' angles" {
   // The shin plate's angle is least when the bars are parallel, with AB at 90°.
   sizes = Dimensions { thigh: 40.0, first_bar: 20.0, shin: 50.0, other_bar: 50.0 }
-  expect step_by(sizes, [60.0, 90.0, 120.0], 1.0).overshoot() < 1e-9
+  expect sizes.stepped([60.0, 90.0, 120.0], 1.0).overshoot() < 1e-9
 
   nearest = sizes.pose(110.0) else panic("can't close")
   past = (nearest.x_axis.y.asin() - (30.0 / 50.0).asin()).to_degrees()
-  overshoot = step_by(sizes, each([60.0, 110.0, 120.0], [120.0, 110.0, 60.0]), 1.0).overshoot()
+  overshoot = sizes.stepped(each([60.0, 110.0, 120.0], [120.0, 110.0, 60.0]), 1.0).overshoot()
   expect past > 0.1 and overshoot.is_near(past, 0.001)
 }

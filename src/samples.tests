@@ -1,6 +1,7 @@
 // Linkages for tests, made from their dimensions without any of the program's own geometry.
 import ./geometry { Pose, point }
 import ./linkage { Bar, Linkage }
+import ./motion { Motion }
 import ./request { Request }
 
 // A linkage with A at the origin and D on the x axis. B is the shin plate's origin, and C is on the
@@ -32,6 +33,11 @@ pub fn Dimensions.poses(self, degrees: [F64; 3], is_flipped: Bool = false) -> [P
     try @pose(degrees[1], is_flipped),
     try @pose(degrees[2], is_flipped),
   ]
+}
+
+// Steps the linkage through the poses in which bar AB is at these angles.
+pub fn Dimensions.stepped(self, degrees: [F64; 3], allowed_angle: F64 = 1.0) -> Motion {
+  motion.step_through(@linkage(), @poses(degrees) else panic("can't close"), allowed_angle)
 }
 
 // Unflipped and above the thigh plate, each of its joints is as flat as bar AB is.

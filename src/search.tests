@@ -211,7 +211,7 @@ test "a linkage on the right wins if it's only a little better" {
   expect chosen_from_a_row(0.0, 0.00001) == "0"
 }
 
-// The model follows the ticket's words: it adds up how far the line from B to C turns at each step.
+// This model of overshoot adds up how far the line from B to C turns at each step.
 fn plain_overshoot(found: Motion) -> F64 {
   var angles: List<F64> = [0.0]
   for i in 1..found.steps.size {
@@ -261,7 +261,7 @@ const layerings: [[Kind; 4]; 6] = [
 
 // A shin that moves far while it hardly turns, so that many of its linkages overshoot. It may bend
 // either way, from any heading, and the second pose's angle may lie outside the other two.
-data Swing {
+data Glide {
   shifts: [Shift; 5],
   heading: Heading,
   is_mirrored: Bool,
@@ -270,7 +270,7 @@ data Swing {
   layers: Layering? = none,
 }
 
-fn Swing.request(self) -> Request {
+fn Glide.request(self) -> Request {
   way = if @is_mirrored { -1 } else { 1 }
   poses = [
     (0, -60, 0),
@@ -298,9 +298,9 @@ fn Swing.request(self) -> Request {
 }
 
 test "the search chooses the best linkage that keeps within max_overshoot and can be stacked" (
-  swing: Swing,
+  glide: Glide,
 ) {
-  request = swing.request()
+  request = glide.request()
   kept = otherwise_working(request, 6)
     .filter(one => plain_overshoot(one) <= request.max_overshoot and can_be_stacked(one, request))
   found = best_linkage(request, 6) catch _ {
@@ -313,9 +313,9 @@ test "the search chooses the best linkage that keeps within max_overshoot and ca
 }
 
 test "the pairs that fail on spacers or only on overshoot are counted, and the least is enough" (
-  swing: Swing,
+  glide: Glide,
 ) {
-  request = swing.request()
+  request = glide.request()
   _ = best_linkage(request, 6) catch NoLinkage(failure) {
     motions = otherwise_working(request, 6)
     overshoots = motions.filter(one => can_be_stacked(one, request)).map(plain_overshoot)
@@ -329,7 +329,7 @@ test "the pairs that fail on spacers or only on overshoot are counted, and the l
 }
 
 test "a linkage may overshoot by exactly max_overshoot, on either side, and no more" {
-  swing = Swing {
+  glide = Glide {
     shifts: [0; 5],
     heading: each(0, 180, -175),
     is_mirrored: each(false, true),
@@ -337,10 +337,10 @@ test "a linkage may overshoot by exactly max_overshoot, on either side, and no m
     limit: 1,
   }
 
-  least = tally(swing.request(), 6).least_overshoot
-  found = best_linkage(Request { ..swing.request(), max_overshoot: least }, 6)
+  least = tally(glide.request(), 6).least_overshoot
+  found = best_linkage(Request { ..glide.request(), max_overshoot: least }, 6)
   expect plain_overshoot(found).is_near(least, 1e-9)
-  expect tally(Request { ..swing.request(), max_overshoot: least.nextafter(0.0) }, 6).overshoots > 0
+  expect tally(Request { ..glide.request(), max_overshoot: least.nextafter(0.0) }, 6).overshoots > 0
 }
 
 type Length = Int where 10 <= it <= 60

@@ -3,10 +3,6 @@ import ./linkage { Kind }
 import ./request { Plate }
 import ./samples { Dimensions, knee, parallelogram }
 
-fn swung(sizes: Dimensions, degrees: [F64; 3]) -> Motion {
-  motion.step_through(sizes.linkage(), sizes.poses(degrees) else panic("can't close"), 1.0)
-}
-
 // A request whose plates are no more than bars.
 fn bare() -> Request {
   plate = Plate { ..knee().shin, covers: [] }
@@ -22,7 +18,7 @@ fn described(found: Stack?) -> Text {
 }
 
 // From 30° to 90°, D comes within 15 mm of the line BC, and 20.53 mm of B. A stays 40 mm from DC.
-fn leaning() -> Motion { swung(parallelogram, [30.0, 60.0, 90.0]) }
+fn leaning() -> Motion { parallelogram.stepped([30.0, 60.0, 90.0]) }
 
 test "each pin has a spacer in each layer between its links" {
   request = Request { ..bare(), layers: [:thigh, :shin, :bar, :bar] }
@@ -49,7 +45,7 @@ test "a spacer runs into any of a plate, and not just the part between its holes
 
 test "a spacer may touch a corner in passing, between two steps, but not overlap it" {
   // B is 30 mm from A, and passes over the thigh plate's corner at 90°.
-  upright = swung(parallelogram, each([60.5, 80.5, 110.0], [110.0, 80.5, 60.5]))
+  upright = parallelogram.stepped(each([60.5, 80.5, 110.0], [110.0, 80.5, 60.5]))
   thigh = Plate { ..bare().thigh, covers: [[0.0, 17.0]] }
   request = Request { ..bare(), thigh, layers: [:shin, :thigh, :bar, :bar] }
   expect described(best_stack(upright, request)).contains("B2 0.00")
@@ -66,7 +62,7 @@ fn sharing_a_layer(apart: F64, bar: F64) -> Stack? {
     layers: [:shin, :thigh, :bar, :bar],
   }
 
-  best_stack(swung(sizes, [75.0, 80.0, 85.0]), request)
+  best_stack(sizes.stepped([75.0, 80.0, 85.0]), request)
 }
 
 test "two spacers may touch, however it rounds, but not overlap" {
@@ -75,7 +71,7 @@ test "two spacers may touch, however it rounds, but not overlap" {
   expect sharing_a_layer(9.99999, bar) is none
 }
 
-// The model follows the ticket's words, and shares no geometry with the code.
+// The model follows README.md's rules for stacking, and shares no geometry with the code.
 fn to_segment(spot: Point, from: Point, to: Point) -> F64 {
   (along, offset) = (to - from, spot - from)
   if along.dot(offset) <= 0.0 { return offset.length() }
@@ -206,7 +202,7 @@ fn covering(covers: Covers, scale: Int = 1) -> Plate {
   Plate { ..knee().shin, covers: covers.map(((x, y)) => [F64(scale * x), F64(scale * y)]) }
 }
 
-test "the order and its gaps are those that the ticket's rules give" (
+test "the order and its gaps are those that a plain model gives" (
   lengths: [Length; 4],
   start: Start,
   covers: [Covers; 2],
