@@ -65,7 +65,7 @@ pub fn stacking_order(stack: Stack) -> Text {
 
   text.add("Spacers, {millimeters(stack.spacer_diameter)} mm across\n")
   for spacer in stack.spacers {
-    text.add("  {spacer.place()}, {millimeters(spacer.rounded_gap())} mm clear\n")
+    text.add("  {spacer.label()}, {millimeters(spacer.rounded_gap())} mm clear\n")
   }
 
   text

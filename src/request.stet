@@ -105,8 +105,8 @@ pub fn parse(source: [u8]) -> Request {
 
 pub fn Request.shin_poses(self) -> Poses { [@poses[0].pose(), @poses[1].pose(), @poses[2].pose()] }
 
-// Returns the spacers' diameter, whether or not the request gives one.
-pub fn Request.spacer_width(self) -> F64 {
+// By default, a spacer's diameter is halfway between the hole's and the link's width.
+pub fn Request.spacer_diameter_or_default(self) -> F64 {
   @spacer_diameter else ((@hole_diameter + @link_width) / 2.0)
 }
 

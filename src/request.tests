@@ -169,11 +169,11 @@ test "any other max_overshoot is refused by name" {
 fn knee_with(fields: Str) -> Request { parse(knee_json.replace(`"min_hole_distance": 30`, fields)) }
 
 test "a spacer is halfway between the hole and the link's width, unless the request says otherwise" {
-  expect parse(knee_json).spacer_width() == 10.0
-  expect knee_with(`"link_width": 12, "hole_diameter": 3`).spacer_width() == 7.5
+  expect parse(knee_json).spacer_diameter_or_default() == 10.0
+  expect knee_with(`"link_width": 12, "hole_diameter": 3`).spacer_diameter_or_default() == 7.5
 
   diameter = each(4.001, 9.0, 16.0)
-  expect knee_with("\"spacer_diameter\": {diameter}").spacer_width() == diameter
+  expect knee_with("\"spacer_diameter\": {diameter}").spacer_diameter_or_default() == diameter
 }
 
 test "any other spacer_diameter is refused by name" {

@@ -23,7 +23,7 @@ pub data Spacer { pin: Pivot, layer: Layer, gap: F64 }
 // The spacers are listed by layer, and then by letter.
 pub data Stack { order: Order, spacer_diameter: F64, spacers: List<Spacer> }
 
-pub fn Spacer.place(self) -> Text { "on pin {@pin.letter} in layer {@layer}" }
+pub fn Spacer.label(self) -> Text { "on pin {@pin.letter} in layer {@layer}" }
 
 // Rounds down to 0.01 mm, so that a spacer never sounds clearer than it is.
 pub fn Spacer.rounded_gap(self) -> F64 { ((@gap + tolerance) * 100.0).floor() / 100.0 }
@@ -133,7 +133,7 @@ fn can_use(order: Order, pieces: [Part], motion: Motion, request: Request) -> Bo
   proved require all_orders.has(order)
   claim result == is_usable(order, pieces, motion, request)
 
-  is_allowed(order, request) and works(order, pieces, motion, request.spacer_width())
+  is_allowed(order, request) and works(order, pieces, motion, request.spacer_diameter_or_default())
 }
 
 // Whether any allowed order works. It measures no more than it has to, since the search may ask
@@ -180,11 +180,11 @@ pub fn best_stack(motion: Motion, request: Request) -> Stack? {
   // Stacked as it says, the parts that are drawn leave room for every spacer.
   claim if result is some(stack) {
     is_usable(stack.order, parts_of(motion, request), motion, request)
-      and identical(stack.spacer_diameter, request.spacer_width())
+      and identical(stack.spacer_diameter, request.spacer_diameter_or_default())
   }
 
   pieces = parts_of(motion, request)
-  diameter = request.spacer_width()
+  diameter = request.spacer_diameter_or_default()
   proof every_order_is_listed()
   var stacks = List<Stack>()
   for i, order in all_orders {

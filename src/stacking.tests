@@ -180,7 +180,7 @@ fn plain_best_stack(swing: Swing, request: Request) -> Stack? {
     order = [Link.all[digits[0]], Link.all[digits[1]], Link.all[digits[2]], Link.all[digits[3]]]
     if request.layers is some(kinds) and order[..].map(link => link.kind) != kinds[..] { continue }
 
-    stack = plain_stack(order, swing, approaches, request.spacer_width())
+    stack = plain_stack(order, swing, approaches, request.spacer_diameter_or_default())
     least = stack.spacers.map(spacer => spacer.gap).min() else panic("no spacers")
     hundredths = (least * 100.0 + 1e-4).floor()
     if hundredths >= 0.0 { ranked.push((stack.spacers.size, -hundredths, number)) }

@@ -134,7 +134,7 @@ fn draw_spacer(spacer: Spacer, diameter: F64, hole_radius: HoleRadius) -> Piece 
     svg.circle(center, hole_radius, ink),
     svg.cross(center, hole_radius, pencil),
   ]
-  captioned("spacer", ring, Bounds.of([center]).grown(diameter / 2.0), ["Spacer {spacer.place()}"])
+  captioned("spacer", ring, Bounds.of([center]).grown(diameter / 2.0), ["Spacer {spacer.label()}"])
 }
 
 // Where each footprint's top left corner goes, and the size of them all together.

@@ -62,7 +62,7 @@ spec fn is_clear(order: Order, pieces: [Part], motion: Motion, diameter: F64) ->
 
 spec fn is_usable(order: Order, pieces: [Part], motion: Motion, request: Request) -> Bool {
   opaque
-  suits(order, request) and is_clear(order, pieces, motion, request.spacer_width())
+  suits(order, request) and is_clear(order, pieces, motion, request.spacer_diameter_or_default())
 }
 
 spec fn has_usable_order(pieces: [Part], motion: Motion, request: Request) -> Bool {
