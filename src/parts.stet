@@ -125,6 +125,12 @@ fn part_for(link: Link, motion: Motion, request: Request) -> Part {
   }
 }
 
+pub spec fn has_no_link_twice(pieces: [Part]) -> Bool {
+  every i in 0..pieces.size {
+    every j in 0..i { pieces[j].link != pieces[i].link }
+  }
+}
+
 // Returns the plates and then the bars, which is the order that they're drawn in.
 pub fn parts_of(motion: Motion, request: Request) -> [Part; 4] {
   proved require can_be_cut(motion)
@@ -132,8 +138,9 @@ pub fn parts_of(motion: Motion, request: Request) -> [Part; 4] {
   // Each pivot letter appears on exactly two links.
   claim every pivot: Pivot { result.count(part => part.has_letter(pivot.letter)) == 2 }
 
-  // Each link has its part.
+  // Each link has its part, and only one.
   claim every link: Link { result.any(part => part.link == link) }
+  claim has_no_link_twice(result)
 
   // The plates' holes are where the linkage has its pivots.
   spec first = motion.linkage.first_bar

@@ -2,7 +2,7 @@
 import ./geometry { distance }
 import ./linkage { Link, Pivot, Position }
 import ./motion { Motion }
-import ./parts { Part, can_be_cut, parts_of }
+import ./parts { Part, can_be_cut, has_no_link_twice, parts_of }
 import ./request { Request }
 
 part proofs/stacking
@@ -99,38 +99,63 @@ fn passing_gap(pin: Pivot, part: Part, motion: Motion, diameter: F64) -> F64 {
   part.passing_clearance(motion, pin) - diameter / 2.0
 }
 
+// Returns a spacer's gap, which is the least of the whole motion. A caller that only looks for an
+// overlap can give `stop_below`, and then gets the first gap that's found to be below that.
+fn spacer_gap(
+  pin: Pivot,
+  part: Part,
+  pins: [Pivot],
+  motion: Motion,
+  diameter: F64,
+  stop_below: F64 = -F64.infinity(),
+) -> F64 {
+  claim if stop_below <= -1e-6 {
+    (result >= -1e-6) == always_has_room(pin, part, pins, motion, diameter)
+  }
+
+  var gap = F64.infinity()
+  for i, step in motion.steps {
+    invariant (gap >= -1e-6)
+      == every done in motion.steps[..i] { has_room(done, pin, part, pins, diameter) }
+
+    gap = min(gap, gap_at(step, pin, part, pins, diameter))
+    if gap < stop_below { return gap }
+  }
+
+  min(gap, passing_gap(pin, part, motion, diameter))
+}
+
 // Whether the spacers on these pins can share a part's layer.
 fn can_share_layer(part: Part, pins: [Pivot], motion: Motion, diameter: F64) -> Bool {
   claim result == is_layer_clear(part, pins, motion, diameter)
 
   for pin in pins {
-    for step in motion.steps {
-      if not (gap_at(step, pin, part, pins, diameter) >= -tolerance) { return false }
-    }
-
-    if not (passing_gap(pin, part, motion, diameter) >= -tolerance) { return false }
+    gap = spacer_gap(pin, part, pins, motion, diameter, stop_below: -tolerance)
+    if not (gap >= -tolerance) { return false }
   }
 
   true
 }
 
+fn part_in(layer: Layer, order: Order, pieces: [Part]) -> read Part {
+  pieces.first_where(part => part.link == order[layer - 1]) else panic("each link has a part")
+}
+
 fn works(order: Order, pieces: [Part], motion: Motion, diameter: F64) -> Bool {
+  proved require has_no_link_twice(pieces)
   claim result == is_clear(order, pieces, motion, diameter)
 
   for layer in 1..5 {
+    part = part_in(layer, order, pieces)
     pins = pins_through(layer, order)
-    for part in pieces {
-      if part.link == order[layer - 1] and not can_share_layer(part, pins, motion, diameter) {
-        return false
-      }
-    }
+    if not can_share_layer(part, pins, motion, diameter) { return false }
   }
 
   true
 }
 
 fn can_use(order: Order, pieces: [Part], motion: Motion, request: Request) -> Bool {
-  proved require all_orders.has(order)
+  proved require all_orders.has(order), has_no_link_twice(pieces)
   claim result == is_usable(order, pieces, motion, request)
 
   is_allowed(order, request) and works(order, pieces, motion, request.spacer_diameter_or_default())
@@ -158,13 +183,10 @@ fn stack_in(order: Order, pieces: [Part], motion: Motion, diameter: F64) -> Stac
 
   var spacers = List<Spacer>()
   for layer in 1..5 {
-    part =
-      pieces.first_where(piece => piece.link == order[layer - 1]) else panic("each link has a part")
+    part = part_in(layer, order, pieces)
     pins = pins_through(layer, order)
     for pin in pins {
-      gaps = motion.steps.map(step => gap_at(step, pin, part, pins, diameter))
-        + [passing_gap(pin, part, motion, diameter)]
-      spacers.push(Spacer { pin, layer, gap: gaps.min() else panic("a motion has steps") })
+      spacers.push(Spacer { pin, layer, gap: spacer_gap(pin, part, pins, motion, diameter) })
     }
   }
 

@@ -41,12 +41,20 @@ spec fn has_room_to_pass(pin: Pivot, part: Part, motion: Motion, diameter: F64) 
     and part.passing_clearance(motion, pin) - diameter / 2.0 >= -1e-6
 }
 
+spec fn always_has_room(
+  pin: Pivot,
+  part: Part,
+  pins: [Pivot],
+  motion: Motion,
+  diameter: F64,
+) -> Bool {
+  has_room_to_pass(pin, part, motion, diameter)
+    and every step in motion.steps { has_room(step, pin, part, pins, diameter) }
+}
+
 spec fn is_layer_clear(part: Part, pins: [Pivot], motion: Motion, diameter: F64) -> Bool {
   opaque
-  every pin in pins {
-    has_room_to_pass(pin, part, motion, diameter)
-      and every step in motion.steps { has_room(step, pin, part, pins, diameter) }
-  }
+  every pin in pins { always_has_room(pin, part, pins, motion, diameter) }
 }
 
 // Whether no spacer overlaps its layer's link, or another spacer, at any step or in passing.
