@@ -6,7 +6,14 @@ import ./parts { can_be_cut }
 import ./request { Grid, Request }
 import ./stacking { can_be_stacked }
 
-// What became of the candidates. Each is counted under the first fault that's found.
+// Why a pair of bars is rejected. If it has several faults, it's the first of these.
+type Fault =
+  | cramped                // Two holes of a link are too close together.
+  | bad_motion(Rejection)  // It jams, takes the poses out of order or folds too flat.
+  | unstackable            // In every allowed order, a spacer runs into something.
+  | overshoots(F64)        // It turns the shin this many degrees past the poses, which is too far.
+
+// What became of the candidates, if none of them works. Each is counted under its `Fault`.
 pub data Tally {
   bars: Int = 0,
   cramped: Int = 0,
@@ -19,20 +26,21 @@ pub data Tally {
   least_overshoot: F64 = F64.infinity(),  // How far the best of those turns past the poses.
 }
 
-fn Tally.add(edit self, rejection: Rejection) {
-  match rejection {
-    :jams => @jams += 1
-    :out_of_order => @out_of_order += 1
-    :too_flat(angle) => {
+fn Tally.add(edit self, fault: Fault) {
+  match fault {
+    :cramped => @cramped += 1
+    :bad_motion(:jams) => @jams += 1
+    :bad_motion(:out_of_order) => @out_of_order += 1
+    :bad_motion(:too_flat(angle)) => {
       @too_flat += 1
       @best_too_flat = max(@best_too_flat, angle)
     }
+    :unstackable => @unstackable += 1
+    :overshoots(degrees) => {
+      @overshoots += 1
+      @least_overshoot = min(@least_overshoot, degrees)
+    }
   }
-}
-
-fn Tally.add_overshoot(edit self, degrees: F64) {
-  @overshoots += 1
-  @least_overshoot = min(@least_overshoot, degrees)
 }
 
 pub type NoLinkage { pub tally: Tally }
@@ -149,6 +157,56 @@ spec fn leads(best: Motion?, best_score: F64, bars: [Bar], next: Int, request: R
     and every i in max(next, 0)..bars.size { found.linkage.first_bar.fixed.x <= bars[i].fixed.x }
 }
 
+// A pair that can't beat the best so far isn't checked to the end, so it may have a fault too.
+type Verdict = better(found: Motion, score: F64) | no_better | rejected(Fault)
+
+// Says whether a linkage keeps every rule and scores more than `to_beat`, which is 0 until one has
+// been found. It runs millions of times, so it's inline, and its caller works out the poses.
+inline fn judge(linkage: Linkage, poses: Poses, request: Request, to_beat: F64) -> Verdict {
+  proved require identical(poses, request.shin_poses())
+  proved require is_allowed(linkage.first_bar, request), is_allowed(linkage.other_bar, request)
+  proved require linkage.first_bar.fixed.x <= linkage.other_bar.fixed.x
+
+  // The shortcuts don't change the answer.
+  claim if result is :better(found, own) {
+    identical(found.linkage, linkage)
+      and is_sound(found, request)
+      and identical(plain_score(linkage, request), own)
+      and own > to_beat
+  } else {
+    not (plain_score(linkage, request) is some(own) and own > to_beat)
+  }
+
+  if is_cramped(linkage, poses, request.min_hole_distance) { return :rejected(:cramped) }
+  proof holes_stay_apart(linkage, poses, request.min_hole_distance)
+
+  angle_at_poses = motion.check_poses(linkage, poses, request.min_joint_angle) catch rejection {
+    return :rejected(:bad_motion(rejection))
+  }
+
+  // The poses are among the steps, so stepping can only find a flatter joint than they have.
+  if score(angle_at_poses) <= to_beat { return :no_better }
+
+  stepped = motion.step_through(linkage, poses, request.min_joint_angle) catch rejection {
+    return :rejected(:bad_motion(rejection))
+  }
+
+  // Stacking is slow. Once there's a linkage to beat, faults are never reported, so from then on
+  // it's only tried on one that would win.
+  overshoot = stepped.overshoot()
+  if not (overshoot <= request.max_overshoot) {
+    if to_beat > 0.0 { return :no_better }
+    return :rejected(
+      if can_be_stacked(stepped, request) { :overshoots(overshoot) } else { :unstackable }
+    )
+  }
+
+  own_score = min(score(angle_at_poses), score(stepped.flattest_angle()))
+  if not (own_score > to_beat) { return :no_better }
+  if not can_be_stacked(stepped, request) { return :rejected(:unstackable) }
+  :better(stepped, own_score)
+}
+
 fn best_pair(bars: [Bar], request: Request) -> Motion {
   proved require runs_left_to_right(bars), every bar in bars { is_allowed(bar, request) }
   claim if succeeds { is_sound(result, request) }
@@ -166,52 +224,18 @@ fn best_pair(bars: [Bar], request: Request) -> Motion {
         not beats(Linkage { first_bar, other_bar: bars[tried] }, best, request)
       }
 
-      linkage = Linkage { first_bar, other_bar: bars[j] }
-      if is_cramped(linkage, poses, request.min_hole_distance) {
-        tally.cramped += 1
-        continue
+      match judge(Linkage { first_bar, other_bar: bars[j] }, poses, request, best_score) {
+        :better(found, found_score) => {
+          prove every rival: Linkage {
+            if beats(rival, found, request) { beats(rival, best, request) }
+          }
+
+          best = found
+          best_score = found_score
+        }
+        :no_better => {}
+        :rejected(fault) => tally.add(fault)
       }
-
-      // The poses are among the steps, so stepping can only find a flatter joint than they have.
-      angle_at_poses = motion.check_poses(linkage, poses, request.min_joint_angle) catch rejection {
-        tally.add(rejection)
-        continue
-      }
-
-      if score(angle_at_poses) <= best_score { continue }
-
-      candidate = motion.step_through(linkage, poses, request.min_joint_angle) catch rejection {
-        tally.add(rejection)
-        continue
-      }
-
-      // The tally is only needed until a linkage is found. After that, only a winner is stacked.
-      overshoot = candidate.overshoot()
-      overshoots = not (overshoot <= request.max_overshoot)
-      if overshoots and best is not none { continue }
-      candidate_score = min(score(angle_at_poses), score(candidate.flattest_angle()))
-      if not (candidate_score > best_score) { continue }
-
-      proof holes_stay_apart(linkage, poses, request.min_hole_distance)
-      if not can_be_stacked(candidate, request) {
-        tally.unstackable += 1
-        continue
-      }
-
-      // This comes last, so that the tally counts the pairs that have no other fault.
-      if overshoots {
-        tally.add_overshoot(overshoot)
-        continue
-      }
-
-      prove identical(plain_score(linkage, request), candidate_score)
-      prove is_sound(candidate, request)
-      prove every rival: Linkage {
-        if beats(rival, candidate, request) { beats(rival, best, request) }
-      }
-
-      best_score = candidate_score
-      best = candidate
     }
   }
 
@@ -243,12 +267,8 @@ pub fn best_linkage(request: Request, grid: Grid) -> Motion {
     keeps_holes_apart(result.linkage, result.poses, request.min_hole_distance)
   }
 
-  // Whatever is asked for, no two pivots of a link fall on one spot.
-  claim if succeeds {
-    every link: Link { result.hole_distance(link) >= 0.0099 }
-  }
-
-  // Its links can be stacked in some order that the engineer allows.
+  // Whatever is asked for, no two pivots of a link fall on one spot. And its links can be stacked
+  // in some order that the engineer allows.
   claim if succeeds { can_be_cut(result) and can_be_stacked(result, request) }
 
   // A is never to the right of D.
