@@ -100,8 +100,20 @@ table one_pin_verdict(thigh_allows: Bool, shin_allows: Bool) -> Str {
   false | false => "would do, but it's outside both plates' regions"
 }
 
+// Returns the advice to use a plain hinge, or none if that isn't what the poses call for.
+fn one_pin_advice(request: Request, tally: Tally) -> Text? {
+  // Poses that only nearly share a center may have linkages that other limits or layers allow.
+  if tally.unstackable > 0 or tally.overshoots > 0 { return none }
+
+  poses = request.shin_poses()
+  center = try shared_center(poses)
+  verdict =
+    one_pin_verdict(request.thigh.allows(center), request.shin.allows(poses[0].locate(center)))
+  "the poses all turn about {coordinates(center)}, so one pin there {verdict}"
+}
+
 // One end of each bar is worked out, and hardly ever lands on a line, however fine the grid is.
-fn advice(request: Request) -> Str {
+fn region_advice(request: Request) -> Str {
   if request.thigh.has_area() or request.shin.has_area() {
     "Try other regions, or a finer --grid."
   } else {
@@ -109,23 +121,8 @@ fn advice(request: Request) -> Str {
   }
 }
 
-// Says why nothing was found, and what to change.
-pub fn no_linkage(request: Request, tally: Tally) -> Text {
-  // Poses that only nearly share a center may have linkages that other limits or layers allow.
-  if tally.unstackable == 0
-      and tally.overshoots == 0
-      and shared_center(request.shin_poses()) is some(center) {
-    on_shin = request.shin_poses()[0].locate(center)
-    verdict = one_pin_verdict(request.thigh.allows(center), request.shin.allows(on_shin))
-    return "no linkage: the poses all turn about {coordinates(center)}, so one pin there {verdict}"
-  }
-
-  if tally.bars < 2 {
-    return "no linkage: it needs 2 bars with both ends in the regions, and {tally.bars} fit. "
-      + advice(request)
-  }
-
-  var text = "no linkage: {tally.bars.with_commas()} bars fit the regions, but of their pairs\n"
+fn pair_counts(request: Request, tally: Tally) -> Text {
+  var text = "{tally.bars.with_commas()} bars fit the regions, but of their pairs\n"
   reasons = [
     (tally.cramped, "put two holes of a link closer than {request.min_hole_distance} mm"),
     (tally.jams, "would jam, pass through flat or have to be taken apart"),
@@ -145,5 +142,18 @@ pub fn no_linkage(request: Request, tally: Tally) -> Text {
     text.add("The best of those stays {degrees(tally.best_too_flat)} from flat. ")
   }
 
-  text + advice(request)
+  text
+}
+
+// Says what became of the bars that were found. Advice can follow it directly.
+fn search_outcome(request: Request, tally: Tally) -> Text {
+  if tally.bars >= 2 { return pair_counts(request, tally) }
+  "it needs 2 bars with both ends in the regions, and {tally.bars} fit. "
+}
+
+// Says why nothing was found, and what to change.
+pub fn no_linkage(request: Request, tally: Tally) -> Text {
+  explanation =
+    one_pin_advice(request, tally) else (search_outcome(request, tally) + region_advice(request))
+  "no linkage: {explanation}"
 }
