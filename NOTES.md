@@ -31,9 +31,10 @@
 - `min_joint_angle` has no tolerance, so rounding may reject a joint that's exactly at it.
 
 ### The printout
-- Lengths are printed to 0.01 mm. Gaps are rounded down to that, both to compare and to print. Angles
-  from flat are rounded down to 0.1°, so an exact 45° may be printed as 44.9°, and overshoot is
-  rounded up to 0.1°.
+- Lengths are printed to 0.01 mm. Angles from flat are rounded down to 0.1°, so an exact 45° may be
+  printed as 44.9°, and overshoot is rounded up to 0.1°.
+- Gaps are rounded down to 0.01 mm, both to compare and to print. One that's short by at most a
+  millionth of a millimeter isn't counted as short.
 - If two orders have as many spacers and the same least gap, they're compared from the bottom up, and
   the link that's listed first under "Hole distances" wins.
 - Spacers are listed by layer, and then by letter.
